@@ -1,0 +1,75 @@
+// The cue sheet, which marks the passages that mustn't be touched.
+import ./elapsed { Elapsed, micros_per_second }
+import ./timebase { Timebase }
+
+const kinds: List<Text> = ["prayer", "hymn", "music", "silence"]
+
+pub data Cue { start: Elapsed, end: Elapsed }
+
+pub table Problem | message: Str {
+  incomplete      | "expected START END KIND, as in `12:30 14:05 prayer`"
+  bad_time        | "expected a time, such as 12:30 or 1:02:03.5"
+  unknown_kind    | "the kind has to be prayer, hymn, music or silence"
+  backwards       | "the cue has to end after it starts"
+  past_the_end    | "the cue starts after the running time, but times count from 0:00"
+}
+
+// Reads `START END KIND [TITLE]`, and returns none for a comment or a blank line. The title isn't
+// read, so it may be in any encoding.
+pub fn read_line(line: [u8], running_time: Elapsed) -> Cue? {
+  words = line.words().list()
+  if words.is_empty() or words[0].starts_with("#") { return none }
+
+  [start, end, kind, ..] = words else fail Problem.incomplete
+  cue = Cue { start: read_time(start), end: read_time(end) }
+  if not kinds.any(known => kind.equals_no_case_ascii(known)) { fail Problem.unknown_kind }
+  if cue.end.micros <= cue.start.micros { fail Problem.backwards }
+
+  // Such a sheet was probably timed by another clock, and would leave its prayers unprotected.
+  if cue.start.micros >= running_time.micros { fail Problem.past_the_end }
+  cue
+}
+
+fn read_time(word: [u8]) -> Elapsed { Elapsed.read(word.utf8_lossy()) else fail Problem.bad_time }
+
+// The samples from `start` up to, but not including, `end`.
+pub data Span { start: Size, end: Size }
+
+pub fn Cue.span(self, timebase: Timebase) -> Span {
+  // Rounding never leaves out any of the passage.
+  claim result.start * micros_per_second <= @start.micros * timebase.sample_rate
+  claim result.end * micros_per_second >= @end.micros * timebase.sample_rate
+
+  Span { start: timebase.sample_at(@start, :floor), end: timebase.sample_at(@end, :ceiling) }
+}
+
+// The protected passages, in order of their starts. They may overlap.
+pub type Protection { passages: List<Span> }
+
+pub spec fn Protection.covers(self, sample: Int) -> Bool {
+  any passage in @passages { passage.start <= sample < passage.end }
+}
+
+pub fn Protection.new(passages: [Span]) -> Protection {
+  claim every passage in passages {
+    every sample in passage.start..passage.end { result.covers(sample) }
+  }
+
+  Protection { passages: passages.sorted_by(passage => passage.start) }
+}
+
+pub fn Protection.touches(self, span: Span) -> Bool {
+  claim result or every sample in span.start..span.end { not @covers(sample) }
+
+  @passages.any(passage => passage.start < span.end and span.start < passage.end)
+}
+
+pub fn Protection.unprotected_samples(self, span: Span) -> Size {
+  var total = 0, at = span.start
+  for passage in @passages {
+    total += max(min(passage.start, span.end) - at, 0)
+    at = max(at, passage.end)
+  }
+
+  total + max(span.end - at, 0)
+}
