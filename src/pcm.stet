@@ -1,0 +1,78 @@
+// Raw audio: signed little-endian integers, with the channels interleaved.
+
+pub table Encoding | bytes: Int {
+  s16le            | 2
+  s24le            | 3
+  s32le            | 4
+}
+
+pub type Channels = Int where 1 <= it <= 64
+pub data Format { encoding: Encoding, channels: Channels }
+
+// The power of -120 dB, which is added so that digital silence has a level too.
+const least_power = 1e-12
+
+pub fn Encoding.full_scale(self) -> Int { 1 << (8 * @bytes - 1) }
+
+// Returns the value at `index`, which counts the values of every channel.
+pub fn Encoding.value(self, audio: [u8], index: Int) -> Int {
+  at = index * @bytes
+  var value = Int(i8.wrap(audio[at + @bytes - 1]))
+  for offset in reverse 0..@bytes - 1 { value = value * 256 + audio[at + offset] }
+  value
+}
+
+pub fn Encoding.put(self, edit audio: List<u8>, value: Int) {
+  for offset in 0..@bytes { audio.push(u8.wrap(value >> (8 * offset))) }
+}
+
+pub fn Format.sample_bytes(self) -> Int { @encoding.bytes * @channels }
+
+// The RMS level of the loudest channel, in decibels below full scale. Channels aren't mixed, since
+// a voice may be on just one of them, or in opposite phase on two.
+pub fn Format.level(self, audio: [u8]) -> F64 {
+  require audio.size >= @sample_bytes()
+
+  var loudest = 0.0
+  for channel in 0..@channels { loudest = max(loudest, @power(audio, channel)) }
+  10.0 * (loudest + least_power).log10()
+}
+
+// This is the variance, so that a converter's DC offset doesn't count as sound.
+fn Format.power(self, audio: [u8], channel: Int) -> F64 {
+  samples = audio.size / @sample_bytes()
+  var sum = 0.0, sum_of_squares = 0.0
+  for sample in 0..samples {
+    value = F64(@encoding.value(audio, sample * @channels + channel))
+    sum += value
+    sum_of_squares += value * value
+  }
+
+  mean = sum / F64(samples)
+  (sum_of_squares / F64(samples) - mean * mean) / F64(@encoding.full_scale()).powi(2)
+}
+
+// Fades from one stretch of audio into another of the same length.
+pub fn Format.crossfade(self, outgoing: [u8], incoming: [u8]) -> List<u8> {
+  require outgoing.size == incoming.size, outgoing.size % @sample_bytes() == 0
+  claim result.size == outgoing.size
+
+  samples = outgoing.size / @sample_bytes()
+  var faded = List<u8>()
+  for index in 0..samples * @channels {
+    from = @encoding.value(outgoing, index)
+    to = @encoding.value(incoming, index)
+    @encoding.put(edit faded, blend(from, to, index / @channels + 1, samples + 1))
+  }
+
+  faded
+}
+
+fn blend(from: Int, to: Int, step: Int, steps: Int) -> Int {
+  require 0 < step < steps
+
+  // A join is never louder than what it joins, so it can't clip.
+  claim min(from, to) <= result <= max(from, to)
+
+  from + (to - from) * step / steps
+}

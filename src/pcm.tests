@@ -1,0 +1,36 @@
+fn encode(encoding: Encoding, values: [Int]) -> List<u8> {
+  var audio = List<u8>()
+  for value in values { encoding.put(edit audio, value) }
+  audio
+}
+
+test "values are signed and little-endian" {
+  expect encode(:s16le, [0x0102, -2]) == [2, 1, 0xfe, 0xff]
+  expect encode(:s24le, [0x010203, -2]) == [3, 2, 1, 0xfe, 0xff, 0xff]
+}
+
+test "every encoding reads back its whole range" {
+  encoding = each(Encoding.all)
+  value = each(-encoding.full_scale(), -257, -1, 0, 255, encoding.full_scale() - 1)
+  expect encoding.value(encode(encoding, [7, value]), 1) == value
+}
+
+test "the level is that of the loudest channel" {
+  encoding = each(Encoding.all)
+  half = encoding.full_scale() / 2
+  values = each([half, 0, -half, 0], [0, half, 0, -half], [half, -half, -half, half])
+  expect Format { encoding, channels: 2 }.level(encode(encoding, values)).round() == -6.0
+}
+
+test "a DC offset is silent" {
+  mono = Format { encoding: :s16le, channels: 1 }
+  expect mono.level(encode(:s16le, [each(0, 900, -32_768); 100])).round() == -120.0
+}
+
+test "each channel fades evenly, even from one extreme to the other" {
+  stereo = Format { encoding: :s16le, channels: 2 }
+  outgoing = encode(:s16le, [400, -32_768, 400, -32_768, 400, -32_768])
+  incoming = encode(:s16le, [0, 32_767, 0, 32_767, 0, 32_767])
+  expect stereo.crossfade(outgoing, incoming)
+    == encode(:s16le, [300, -16_385, 200, -1, 100, 16_383])
+}
