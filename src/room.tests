@@ -1,0 +1,49 @@
+// A room that has heard each level for so many seconds.
+fn room_after(sounds: [(F64, Int)]) -> Room {
+  var room = Room(25, 6)
+  for (level, seconds) in sounds {
+    for _ in 0..25 * seconds { room.hear(level) }
+  }
+
+  room
+}
+
+test "quiet is relative to the room" {
+  background = each(-80.0, -60.0, -35.0)
+  room = room_after([(-15.0, 2), (background, 1)])
+  expect room.is_quiet(background + 6.0)
+  expect not room.is_quiet(background + 7.0)
+}
+
+test "a soft voice after a loud one isn't a pause" {
+  expect not room_after([(-10.0, 5), (-65.0, 1), (-50.0, 20)]).is_quiet(-50.0)
+}
+
+test "a held note isn't a pause, however long it lasts" {
+  expect not room_after([(-40.0, 200)]).is_quiet(-40.0)
+  expect not room_after([(-20.0, 5), (-60.0, 1), (-40.0, 200)]).is_quiet(-40.0)
+}
+
+test "a pause stays quiet, however long it lasts" {
+  expect room_after([(-20.0, 5), (-60.0, 200)]).is_quiet(-60.0)
+}
+
+test "a fan that starts becomes background after a minute" {
+  expect not room_after([(-65.0, 1), (-20.0, 30), (-50.0, 1)]).is_quiet(-50.0)
+  expect room_after([(-65.0, 1), (-20.0, 60), (-50.0, 1)]).is_quiet(-50.0)
+}
+
+test "a fan that stops is forgotten at once" {
+  expect not room_after([(-20.0, 5), (-50.0, 5), (-65.0, 1)]).is_quiet(-50.0)
+}
+
+test "a dropout of one frame doesn't hide the room" {
+  var room = room_after([(-20.0, 5), (-60.0, 1)])
+  for level in [-120.0, -60.0, -60.0, -60.0, -60.0] { room.hear(level) }
+  expect room.is_quiet(-60.0)
+}
+
+test "a blank leader is quiet, and doesn't hide the room" {
+  expect room_after([]).is_quiet(-120.0)
+  expect room_after([(-120.0, 3), (-20.0, 2), (-60.0, 1)]).is_quiet(-60.0)
+}
