@@ -23,6 +23,8 @@ pub fn Encoding.value(self, audio: [u8], index: Int) -> Int {
 }
 
 pub fn Encoding.put(self, edit audio: List<u8>, value: Int) {
+  claim audio.size == old audio.size + @bytes
+
   for offset in 0..@bytes { audio.push(u8.wrap(value >> (8 * offset))) }
 }
 
@@ -60,6 +62,8 @@ pub fn Format.crossfade(self, outgoing: [u8], incoming: [u8]) -> List<u8> {
   samples = outgoing.size / @sample_bytes()
   var faded = List<u8>()
   for index in 0..samples * @channels {
+    invariant faded.size == index * @encoding.bytes
+
     from = @encoding.value(outgoing, index)
     to = @encoding.value(incoming, index)
     @encoding.put(edit faded, blend(from, to, index / @channels + 1, samples + 1))

@@ -39,26 +39,41 @@ pub fn Timebase.period_samples(self) -> Int {
   if @frame_rate.is_ntsc { @sample_rate * 1001 } else { @sample_rate * 1000 }
 }
 
+pub fn Timebase.has_even_frames(self) -> Bool { @period_samples() % @period_frames() == 0 }
+
+// The samples last as long as the frames, or less than one sample short of that.
+pub spec fn Timebase.in_step(self, frames: Int, samples: Int) -> Bool {
+  samples * @period_frames() <= frames * @period_samples() < (samples + 1) * @period_frames()
+}
+
+// This is `samples_in` for claims, with no limit on the size of its numbers.
+pub spec fn Timebase.start_of(self, frame: Int) -> Int {
+  frame * @period_samples() / @period_frames()
+}
+
+// A run of frames has the same length wherever it starts, or one sample more if frames are uneven.
+pub proof fn run_length(timebase: Timebase, first: Int, frames: Int) {
+  require first >= 0, frames >= 0
+
+  spec length = timebase.start_of(first + frames) - timebase.start_of(first)
+  claim timebase.start_of(frames) <= length <= timebase.start_of(frames) + 1
+  claim if timebase.has_even_frames() { length == timebase.start_of(frames) }
+  claim timebase.start_of(frames) >= 4 * frames
+}
+
 // The length of this many frames, rounded down. It's also where the frame of that number starts.
 pub fn Timebase.samples_in(self, frames: Size) -> Size {
-  claim result * @period_frames() <= frames * @period_samples() < (result + 1) * @period_frames()
+  claim result == @start_of(frames) and @in_step(frames, result)
 
   frames * @period_samples() / @period_frames()
 }
 
 // The fewest frames whose length is at least `samples`.
 pub fn Timebase.frames_covering(self, samples: Size) -> Size {
-  claim @samples_in(result) >= samples
-  claim if result > 0 { @samples_in(result - 1) < samples }
+  claim @start_of(result) >= samples
+  claim if result > 0 { @start_of(result - 1) < samples }
 
   (samples * @period_frames()).ceil_div(@period_samples())
-}
-
-// The most frames whose length is at most `samples`.
-pub fn Timebase.frames_within(self, samples: Size) -> Size {
-  claim @samples_in(result) <= samples < @samples_in(result + 1)
-
-  @frames_covering(samples + 1) - 1
 }
 
 pub fn Timebase.sample_at(self, time: Elapsed, rounding: Round) -> Size {

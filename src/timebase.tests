@@ -17,7 +17,6 @@ test "at 29.97, five frames are 8,008 samples" {
   expect [0, 1, 2, 3, 4, 5].map(frames => ntsc.samples_in(frames))
     == [0, 1601, 3203, 4804, 6406, 8008]
   expect ntsc.frames_covering(8008) == 5 and ntsc.frames_covering(8009) == 6
-  expect ntsc.frames_within(8008) == 5 and ntsc.frames_within(8007) == 4
 }
 
 test "a time between two samples is rounded as asked" {
