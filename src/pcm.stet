@@ -54,8 +54,25 @@ fn Format.power(self, audio: [u8], channel: Int) -> F64 {
   (sum_of_squares / F64(samples) - mean * mean) / F64(@encoding.full_scale()).powi(2)
 }
 
+// Removes `removed` samples, starting at sample `at`. What follows is faded in over the start of
+// what's removed, so the fade itself takes no time away.
+pub fn Format.splice(self, audio: [u8], at: Size, removed: Size, longest_fade: Size) -> List<u8> {
+  require (at + removed) * @sample_bytes() <= audio.size
+  claim result.size == audio.size - removed * @sample_bytes()
+
+  width = @sample_bytes()
+  fade = min(longest_fade, audio.size / width - at - removed) * width
+  outgoing = audio[at * width..]
+  incoming = outgoing[removed * width..]
+
+  var joined = copy audio[..at * width]
+  joined.append(@crossfade(outgoing[..fade], incoming[..fade]))
+  joined.extend(incoming[fade..])
+  joined
+}
+
 // Fades from one stretch of audio into another of the same length.
-pub fn Format.crossfade(self, outgoing: [u8], incoming: [u8]) -> List<u8> {
+fn Format.crossfade(self, outgoing: [u8], incoming: [u8]) -> List<u8> {
   require outgoing.size == incoming.size, outgoing.size % @sample_bytes() == 0
   claim result.size == outgoing.size
 

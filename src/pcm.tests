@@ -34,3 +34,10 @@ test "each channel fades evenly, even from one extreme to the other" {
   expect stereo.crossfade(outgoing, incoming)
     == encode(:s16le, [300, -16_385, 200, -1, 100, 16_383])
 }
+
+test "a splice fades across the join, and less far if the audio ends" {
+  mono = Format { encoding: :s16le, channels: 1 }
+  audio = encode(:s16le, [1, 90, 90, 90, 0, 0, 2])
+  expect mono.splice(audio, 1, 3, 2) == encode(:s16le, [1, 60, 30, 2])
+  expect mono.splice(audio, 1, 5, 2) == encode(:s16le, [1, 46])
+}

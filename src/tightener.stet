@@ -1,0 +1,115 @@
+// The filter. It takes audio a frame at a time, and holds back only the pause that's in progress.
+import ./cues { Protection, Span }
+import ./cuts { CutList, Pause }
+import ./pacing { Pacer }
+import ./pcm { Format }
+import ./room { Margin, Room }
+import ./timebase { Timebase }
+
+const fade_ms = 10
+
+// A pause with this much to spare is ended, and a new one begins, so dead air can't fill memory.
+const longest_spare_seconds = 60
+
+// The three lengths are in samples.
+pub data Settings {
+  format: Format,
+  timebase: Timebase,
+  running_time: Size,
+  slot: Size,
+  min_pause: Size,
+  margin: Margin,
+}
+
+pub type Tightener {
+  settings: Settings,
+  protection: Protection,
+  room: Room,
+  pacer: Pacer,
+  list: CutList,
+  pause: Pause = Pause { first_frame: 0, frames: 0 },  // It ends where the next frame starts.
+  pause_audio: List<u8> = [],
+}
+
+// How a run ended. `stray_bytes` are those of an unfinished last sample, which is dropped.
+pub data Outcome { list: CutList, input_samples: Size, stray_bytes: Size }
+
+pub fn Tightener.new(settings: Settings, take protection: Protection) -> Tightener {
+  timebase = settings.timebase
+  unprotected = protection.unprotected_samples(Span { start: 0, end: settings.running_time })
+  Tightener {
+    settings,
+    protection,
+    room: Room(timebase.frame_rate.nominal, settings.margin),
+    pacer: Pacer(timebase.frame_rate.nominal, timebase.frames_covering(unprotected)),
+    list: CutList(timebase, settings.min_pause),
+  }
+}
+
+fn Tightener.next_frame(self) -> Span {
+  frame = @pause.first_frame + @pause.frames
+  Span { start: @list.timebase.samples_in(frame), end: @list.timebase.samples_in(frame + 1) }
+}
+
+pub fn Tightener.next_frame_bytes(self) -> Int {
+  span = @next_frame()
+  (span.end - span.start) * @settings.format.sample_bytes()
+}
+
+// Takes the next frame, and returns the audio that's now ready to be written.
+pub fn Tightener.push(edit self, frame: [u8]) -> List<u8> {
+  require frame.size == @next_frame_bytes()
+
+  if @protection.touches(@next_frame()) { return @pass_through(frame) }
+
+  level = @settings.format.level(frame)
+  @room.hear(level)
+  @pacer.count_frame()
+  if not @room.is_quiet(level) { return @pass_through(frame) }
+
+  @pause.frames += 1
+  @pause_audio.extend(frame)
+  longest_spare = longest_spare_seconds * @list.timebase.frame_rate.nominal
+  if @list.spare_frames(@pause) >= longest_spare { @end_pause() } else { [] }
+}
+
+fn Tightener.pass_through(edit self, frame: [u8]) -> List<u8> {
+  var audio = @end_pause()
+  audio.extend(frame)
+  @pause.first_frame += 1
+  audio
+}
+
+// Returns the pause's audio, less its share of the excess.
+fn Tightener.end_pause(edit self) -> List<u8> {
+  var audio = copy @pause_audio
+  frames = @pacer.allot(@list.spare_frames(@pause), @excess_frames())
+  if frames > 0 {
+    cut = @list.add(@pause, frames)
+    at = cut.first_sample - @list.timebase.samples_in(@pause.first_frame)
+    fade = @list.timebase.sample_rate * fade_ms / 1000
+    audio = @settings.format.splice(audio, at, cut.samples, fade)
+  }
+
+  @pause = Pause { first_frame: @pause.first_frame + @pause.frames, frames: 0 }
+  @pause_audio.clear()
+  audio
+}
+
+// The frames that still have to go. They grow if the recording outlasts its running time.
+fn Tightener.excess_frames(self) -> Size {
+  length = max(@settings.running_time, @next_frame().start)
+  @list.timebase.frames_covering(max(length - @settings.slot, 0)) - @list.frames
+}
+
+// Takes what's left after the last whole frame, and returns the end of the audio.
+pub fn Tightener.finish(take self, rest: [u8]) -> (List<u8>, Outcome) {
+  require rest.size < @next_frame_bytes()
+
+  width = @settings.format.sample_bytes()
+  input_samples = @next_frame().start + rest.size / width
+  stray_bytes = rest.size % width
+  var audio = @end_pause()
+  audio.extend(rest[..rest.size - stray_bytes])
+  (audio, Outcome { list: @list, input_samples, stray_bytes })
+}
