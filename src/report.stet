@@ -1,6 +1,8 @@
 // What people read: the video editor's cut list, and the operator's summary.
 import ./cuts { CutList }
-import ./timebase { FrameRate }
+import ./elapsed { clock_text }
+import ./tightener { Outcome, Settings }
+import ./timebase { FrameRate, Timebase }
 
 const header = "cut,in,out,join,first_frame,frames,first_sample,samples\n"
 
@@ -37,4 +39,56 @@ fn dropped_labels(frame: Size, nominal: Int) -> Int {
   ten_minutes = 10 * short_minute + skipped
   short_minutes = 9 * (frame / ten_minutes) + max(frame % ten_minutes - skipped, 0) / short_minute
   skipped * short_minutes
+}
+
+pub type Verdict = fits | too_long | ended_early
+
+pub fn verdict(settings: Settings, outcome: Outcome) -> Verdict {
+  claim if result is :fits {
+    outcome.input_samples - outcome.list.samples <= settings.slot
+  }
+
+  claim if result is :too_long { outcome.input_samples - outcome.list.samples > settings.slot }
+
+  // A running time may be given to the second. If more is missing, the source has probably died.
+  missing = settings.running_time - outcome.input_samples
+  if missing >= settings.timebase.sample_rate or outcome.stray_bytes > 0 { return :ended_early }
+  if outcome.output_samples() > settings.slot { :too_long } else { :fits }
+}
+
+pub fn summary(settings: Settings, outcome: Outcome) -> Text {
+  timebase = settings.timebase
+  list = outcome.list
+  counts = "{list.frames.with_noun("frame", "frames")} in {list.cuts.size.with_noun("cut", "cuts")}"
+  var lines: List<Text> = [
+    "Recording  {length(timebase, outcome.input_samples)}",
+    "Saved      {length(timebase, list.samples)}  ({counts})",
+    "Result     {length(timebase, outcome.output_samples())}",
+    "Slot       {length(timebase, settings.slot)}",
+  ]
+
+  extra = outcome.input_samples - settings.running_time
+  if extra.abs() >= timebase.samples_in(1) {
+    comparison = if extra > 0 { "longer" } else { "shorter" }
+    lines.push("The audio is {length(timebase, extra.abs())} {comparison} than --running-time.")
+  }
+
+  if outcome.stray_bytes > 0 {
+    lines.push("The audio ends in part of a sample. Check --format and --channels.")
+  }
+
+  lines.push(fit_line(timebase, outcome.output_samples() - settings.slot))
+  lines.join("\n")
+}
+
+fn fit_line(timebase: Timebase, overrun: Int) -> Text {
+  if overrun <= 0 { return "The result fits the slot." }
+
+  // This is rounded up, so that even one sample shows.
+  time = clock_text(timebase.milliseconds_in(overrun, :ceiling))
+  "Couldn't save {time} ({timebase.frames_covering(overrun).with_noun("frame", "frames")})."
+}
+
+fn length(timebase: Timebase, samples: Size) -> Text {
+  clock_text(timebase.milliseconds_in(samples, :half_up))
 }

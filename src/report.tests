@@ -1,5 +1,5 @@
 import ./cuts { Pause }
-import ./timebase { Timebase }
+import ./recordings { mono }
 
 const pal = Timebase { sample_rate: 48_000, frame_rate: FrameRate { nominal: 25 } }
 
@@ -33,4 +33,49 @@ test "drop-frame timecode matches a count of each minute's frames" {
     frame += 60 * nominal - first
     expect timecode(frame - 1, rate) == "{clock}:59;{nominal - 1}"
   }
+}
+
+// The plan was to fit 100 seconds into 98.
+const planned = Settings {
+  format: mono,
+  timebase: pal,
+  running_time: 4_800_000,
+  slot: 4_704_000,
+  min_pause: 19_200,
+  margin: 6,
+}
+
+fn outcome_of(input_samples: Size, stray_bytes: Size = 0) -> Outcome {
+  Outcome { list: two_cuts(), input_samples, stray_bytes }
+}
+
+test "the summary says how much couldn't be saved" {
+  expect verdict(planned, outcome_of(4_800_000)) == :too_long
+  expect summary(planned, outcome_of(4_800_000)).lines() == [
+    "Recording  0:01:40.000",
+    "Saved      0:00:01.400  (35 frames in 2 cuts)",
+    "Result     0:01:38.600",
+    "Slot       0:01:38.000",
+    "Couldn't save 0:00:00.600 (15 frames).",
+  ]
+}
+
+test "an exact fit passes, and one sample more is reported" {
+  settings = Settings { ..planned, slot: 4_732_800 }
+  expect verdict(settings, outcome_of(4_800_000)) == :fits
+  expect summary(settings, outcome_of(4_800_000)).ends_with("The result fits the slot.")
+  expect verdict(settings, outcome_of(4_800_001)) == :too_long
+  expect summary(settings, outcome_of(4_800_001)).ends_with("Couldn't save 0:00:00.001 (1 frame).")
+}
+
+test "audio that doesn't match the running time is pointed out" {
+  expect summary(planned, outcome_of(4_824_000)).contains("0:00:00.500 longer than --running-time")
+  expect summary(planned, outcome_of(4_752_000)).contains("0:00:01.000 shorter than --running-time")
+  expect verdict(planned, outcome_of(4_752_001)) == :fits
+  expect verdict(planned, outcome_of(4_752_000)) == :ended_early
+}
+
+test "part of a sample is pointed out" {
+  expect summary(planned, outcome_of(4_800_000, stray_bytes: 1)).contains("part of a sample")
+  expect verdict(planned, outcome_of(4_800_000, stray_bytes: 1)) == :ended_early
 }

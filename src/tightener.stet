@@ -34,6 +34,8 @@ pub type Tightener {
 // How a run ended. `stray_bytes` are those of an unfinished last sample, which is dropped.
 pub data Outcome { list: CutList, input_samples: Size, stray_bytes: Size }
 
+pub fn Outcome.output_samples(self) -> Size { @input_samples - @list.samples }
+
 pub fn Tightener.new(settings: Settings, take protection: Protection) -> Tightener {
   timebase = settings.timebase
   unprotected = protection.unprotected_samples(Span { start: 0, end: settings.running_time })
