@@ -11,7 +11,9 @@ const assumed_spare_seconds = 3
 const typical_spare_seconds = 2
 
 // The forecast ignores the last eighth of the time, which is kept for making up a shortfall.
+// That's at least ten seconds, since a shorter time may well have no pause in it.
 const reserve_divisor = 8
+const least_reserve_seconds = 10
 
 // All of its counts are of unprotected frames.
 pub type Pacer {
@@ -22,8 +24,8 @@ pub type Pacer {
 }
 
 pub fn Pacer.new(frames_per_second: Size, unprotected_frames: Size) -> Pacer {
-  reserve = unprotected_frames / reserve_divisor
-  Pacer { frames_per_second, forecast_frames: unprotected_frames - reserve }
+  reserve = max(unprotected_frames / reserve_divisor, least_reserve_seconds * frames_per_second)
+  Pacer { frames_per_second, forecast_frames: max(unprotected_frames - reserve, 0) }
 }
 
 pub fn Pacer.count_frame(edit self) { @heard += 1 }

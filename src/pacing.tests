@@ -41,3 +41,7 @@ test "random pauses meet a slot that needs three quarters of their spare time" {
   excess = spares.sum() * 3 / 4
   expect allotted(spares, excess).sum() == excess
 }
+
+test "the last few seconds aren't counted on for a pause" {
+  expect allotted([36, 0], 25) == [25, 0]
+}
