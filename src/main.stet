@@ -53,6 +53,40 @@ fn Options.settings(self) -> Settings {
   }
 }
 
+// Refuses outputs that would replace an input or each other, even by the shell's redirection.
+fn check_destinations(options: Options) {
+  if options.out?.path() is none and Terminal.is_terminal(:output) {
+    fail Failure.bad_input("raw audio can't go to a terminal, so give --out or a pipe")
+  }
+
+  input: Path = options.input?.path() else "/dev/stdin"
+  out: Path = options.out?.path() else "/dev/stdout"
+  check_apart(out, input, "the output is the recording itself")
+  check_apart(out, options.cues.path(), "the output is the cue sheet")
+  check_apart(options.cuts.path(), input, "--cuts is the recording")
+  check_apart(options.cuts.path(), options.cues.path(), "--cuts is the cue sheet")
+  check_apart(options.cuts.path(), out, "--cuts is where the audio goes")
+}
+
+fn check_apart(output: Path, other: Path, complaint: Str) {
+  if "{output}" == "/dev/null" { return }
+
+  // Unlike `is_same_file`, this also sees two names for a file that doesn't exist yet.
+  is_same_name = io.is_within(output, other) and io.is_within(other, output)
+  if is_same_name or io.is_same_file(output, other) { fail Failure.bad_input(complaint) }
+}
+
+fn open_audio(path: Path?) -> io.Reader {
+  var input = io.reader_or_stdin(path)
+
+  // A header would be taken for sound, and shift every sample after it.
+  if input.fill(12) >= 12 and input.buffered()[8..].starts_with("WAVE") {
+    fail Failure.bad_input("the audio is a WAV file, and has to be raw samples")
+  }
+
+  input
+}
+
 fn read_cue_sheet(path: Path, running_time: Elapsed, timebase: Timebase) -> Protection {
   var passages = List<Span>(), line_number = 0
   io.reader(path).each_line(line => {
@@ -91,8 +125,9 @@ fn stream(
 }
 
 fn run(options: Options, settings: Settings) -> Outcome {
+  check_destinations(options) catch io.Error(e) { fail Failure.bad_input("{e}") }
   protection = read_cue_sheet(options.cues.path(), options.running_time, settings.timebase)
-  var input = io.reader_or_stdin(options.input?.path()) catch e { fail Failure.bad_input("{e}") }
+  var input = open_audio(options.input?.path()) catch io.Error(e) { fail Failure.bad_input("{e}") }
   var finished: Outcome? = none
 
   // The cut list is opened first, so that a bad name is found before the stream is used up.

@@ -79,3 +79,21 @@ test "refuses an option that's out of range" with scenarios {
   option = each("--rate 0", "--channels 0", "--fps 0", "--slot 1:99", "--margin 41", "--format u8")
   with_service(() => { expect tighten("in.raw {option}").exit_code == 2 })
 }
+
+test "an output never replaces an input or the other output" with scenarios {
+  with_service(() => {
+    expect tighten("in.raw -o ./in.raw") == refused("the output is the recording itself")
+    expect tighten("in.raw -o cues.txt") == refused("the output is the cue sheet")
+    expect tighten("in.raw --cuts in.raw") == refused("--cuts is the recording")
+    expect tighten("in.raw --cuts cues.txt") == refused("--cuts is the cue sheet")
+    expect tighten("in.raw --cuts ./out.raw") == refused("--cuts is where the audio goes")
+    expect read_file_bytes("in.raw") == service()
+  })
+}
+
+test "refuses a WAV file" with scenarios {
+  with_service(() => {
+    expect tighten("", "RIFF....WAVEfmt ")
+      == refused("the audio is a WAV file, and has to be raw samples")
+  })
+}

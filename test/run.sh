@@ -12,3 +12,21 @@ head -c 1920000 /dev/zero > in.raw
 cat in.raw | tighten > out.raw
 test "$(wc -c < out.raw)" -eq 1536000
 grep -qx '1,00:00:06:00,00:00:08:00,00:00:06:00,150,50,288000,96000' cuts.csv
+
+expect_exit() {
+  expected=$1
+  shift
+  code=0
+  "$@" || code=$?
+  test "$code" -eq "$expected" || { echo "$*: exited with $code, not $expected" >&2; exit 1; }
+}
+
+# The shell's redirections can't make an output replace the recording, or mix the two outputs.
+expect_exit 2 tighten --out in.raw < in.raw
+expect_exit 2 tighten --cuts in.raw < in.raw > out.raw
+expect_exit 2 tighten in.raw > cuts.csv
+expect_exit 2 tighten in.raw --cuts /dev/stdout > out.raw
+test "$(wc -c < in.raw)" -eq 1920000
+
+expect_exit 0 tighten in.raw --cues /dev/null --cuts /dev/null --out /dev/null
+tighten in.raw --cuts /dev/stdout --out /dev/null | grep -q ',96000$'
