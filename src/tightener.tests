@@ -1,4 +1,5 @@
 import ./cuts { Cut }
+import ./pcm { Encoding }
 import ./recordings { Sound, mono, record }
 import ./timebase { FrameRate }
 
@@ -62,4 +63,76 @@ test "dead air is let out a minute at a time" {
 test "an empty recording stays empty" {
   (output, outcome) = tighten([], plain_settings(4000, 3000))
   expect output.is_empty() and outcome.input_samples == 0
+}
+
+type Tenths = Int where 0 <= it <= 25
+type FewChannels = Int where 1 <= it <= 3
+data Part { sound: Sound, tenths: Tenths, extra_samples: u8, is_protected: Bool }
+
+// Frames a second are `frames` / `seconds`, written out here so as not to rely on Timebase.
+table Video | rate: FrameRate                          | frames: Int | seconds: Int {
+  pal       | FrameRate { nominal: 25 }                | 25          | 1
+  film      | FrameRate { nominal: 24 }                | 24          | 1
+  ntsc      | FrameRate { nominal: 30, is_ntsc: true } | 30_000      | 1001
+  slowest   | FrameRate { nominal: 1 }                 | 1           | 1
+  fastest   | FrameRate { nominal: 240 }               | 240         | 1
+}
+
+test "any service keeps the rules" (
+  parts: List<Part>,
+  video: Video,
+  encoding: Encoding,
+  channels: FewChannels,
+  excess: u16,
+  min_pause: u8,
+) {
+  // It opens with speech and a pause, so that the room is learned and most runs have cuts.
+  var sounds: List<(Sound, Int)> = [(:speech, 1000), (:room, 1000)], length = 2000
+  var passages = List<Span>(), untouchable: List<Span> = [Span { start: 0, end: 1000 }]
+  for part in parts {
+    span = Span { start: length, end: length + 50 + 100 * part.tenths + part.extra_samples }
+    sounds.push((part.sound, span.end - span.start))
+    if part.is_protected { passages.push(span) }
+    if part.is_protected or part.sound is :speech { untouchable.push(span) }
+    length = span.end
+  }
+
+  settings = Settings {
+    ..plain_settings(length, max(length - excess, 0)),
+    format: Format { encoding, channels },
+    timebase: Timebase { sample_rate: 1000, frame_rate: video.rate },
+    min_pause: 4 * Int(min_pause),
+  }
+
+  input = record(sounds, settings.format)
+  (output, outcome) = tighten(input, settings, passages.reversed())
+  cuts = outcome.list.cuts
+  width = encoding.bytes * channels
+
+  // The cuts add up, and go less than a frame past what's needed.
+  saved = cuts.sum(cut => cut.samples)
+  expect input.size - output.size == saved * width
+  expect (saved - excess) * video.frames < 1000 * video.seconds
+
+  // At every cut, the sound is within a sample of the picture.
+  var drift = 0
+  for cut in cuts {
+    offset = cut.first_frame * 1000 * video.seconds - cut.first_sample * video.frames
+    drift += cut.frames * 1000 * video.seconds - cut.samples * video.frames
+    expect cut.frames > 0 and 0 <= offset < video.frames and 0 <= drift < video.frames
+  }
+
+  // Speech and protected passages are intact, and the pause after each is long enough.
+  for index, span in untouchable {
+    moved = span.start - saved_before(cuts, span.start)
+    expect output[moved * width..].starts_with(input[span.start * width..span.end * width])
+
+    next = untouchable.get(index + 1)?.start else length
+    removed = saved_before(cuts, next) - saved_before(cuts, span.end)
+    expect removed == 0 or next - span.end - removed >= settings.min_pause
+  }
+}
+
+fn saved_before(cuts: [Cut], sample: Int) -> Int {
+  cuts.filter(cut => cut.first_sample < sample).sum(cut => cut.samples)
 }
