@@ -50,6 +50,10 @@ pub spec fn Protection.covers(self, sample: Int) -> Bool {
   any passage in @passages { passage.start <= sample < passage.end }
 }
 
+pub spec fn Protection.is_clear(self, start: Int, end: Int) -> Bool {
+  every sample in start..end { not @covers(sample) }
+}
+
 pub fn Protection.new(passages: [Span]) -> Protection {
   claim every passage in passages {
     every sample in passage.start..passage.end { result.covers(sample) }
@@ -59,7 +63,7 @@ pub fn Protection.new(passages: [Span]) -> Protection {
 }
 
 pub fn Protection.touches(self, span: Span) -> Bool {
-  claim result or every sample in span.start..span.end { not @covers(sample) }
+  claim result or @is_clear(span.start, span.end)
 
   @passages.any(passage => passage.start < span.end and span.start < passage.end)
 }

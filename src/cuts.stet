@@ -5,6 +5,9 @@ import ./timebase { Timebase, run_length }
 pub data Pause { first_frame: Size, frames: Size }
 pub data Cut { first_frame: Size, frames: Size, first_sample: Size, samples: Size }
 
+pub spec fn Pause.start(self, timebase: Timebase) -> Int { timebase.start_of(@first_frame) }
+pub spec fn Pause.end(self, timebase: Timebase) -> Int { timebase.start_of(@first_frame + @frames) }
+
 pub type CutList {
   pub readonly timebase: Timebase,
   pub readonly min_pause: Size,  // In samples.
@@ -34,8 +37,8 @@ pub fn CutList.spare_frames(self, pause: Pause) -> Size {
 // Cuts from the middle of a pause, away from the last word's echo and the next one's breath.
 pub fn CutList.add(edit self, pause: Pause, frames: Size) -> Cut {
   require 0 < frames <= @spare_frames(pause)
-  spec start = (old @timebase).start_of(pause.first_frame)
-  spec end = (old @timebase).start_of(pause.first_frame + pause.frames)
+  spec start = pause.start(old @timebase)
+  spec end = pause.end(old @timebase)
   claim @cuts == old @cuts + [result] and @samples == old @samples + result.samples
   claim result.frames == frames and @frames == old @frames + frames
 

@@ -30,6 +30,22 @@ pub type Tightener {
   pause: Pause = Pause { first_frame: 0, frames: 0 },  // It ends where the next frame starts.
   pause_audio: List<u8> = [],
 }
+  claim @list.min_pause == @settings.min_pause
+  claim @pause_audio.size == @bytes_in(@heard() - @pause.start(@list.timebase))
+
+  // No protected sample is ever in a pause, or in a cut.
+  claim @protection.is_clear(@pause.start(@list.timebase), @heard())
+  claim every cut in @list.cuts {
+    @protection.is_clear(cut.first_sample, cut.first_sample + cut.samples)
+  }
+
+// How many samples have been pushed.
+spec fn Tightener.heard(self) -> Int { @pause.end(@list.timebase) }
+
+spec fn Tightener.bytes_in(self, samples: Int) -> Int { samples * @settings.format.sample_bytes() }
+
+// The bytes that are held back, or that the cut list accounts for.
+spec fn Tightener.withheld(self) -> Int { @pause_audio.size + @bytes_in(@list.samples) }
 
 // How a run ended. `stray_bytes` are those of an unfinished last sample, which is dropped.
 pub data Outcome { list: CutList, input_samples: Size, stray_bytes: Size }
@@ -37,6 +53,9 @@ pub data Outcome { list: CutList, input_samples: Size, stray_bytes: Size }
 pub fn Outcome.output_samples(self) -> Size { @input_samples - @list.samples }
 
 pub fn Tightener.new(settings: Settings, take protection: Protection) -> Tightener {
+  claim result.settings == settings and result.protection == old protection
+  claim result.heard() == 0 and result.withheld() == 0
+
   timebase = settings.timebase
   unprotected = protection.unprotected_samples(Span { start: 0, end: settings.running_time })
   Tightener {
@@ -61,6 +80,14 @@ pub fn Tightener.next_frame_bytes(self) -> Int {
 // Takes the next frame, and returns the audio that's now ready to be written.
 pub fn Tightener.push(edit self, frame: [u8]) -> List<u8> {
   require frame.size == @next_frame_bytes()
+  claim @settings == old @settings and @protection == old @protection
+
+  // Every byte is counted, and is then returned, held back or listed as cut.
+  claim @bytes_in(@heard() - (old self).heard()) == frame.size
+  claim result.size + @withheld() == (old self).withheld() + frame.size
+
+  // A frame with any protected sample in it comes straight back, unchanged.
+  claim if not @protection.is_clear((old self).heard(), @heard()) { result.ends_with(frame) }
 
   if @protection.touches(@next_frame()) { return @pass_through(frame) }
 
@@ -84,6 +111,10 @@ fn Tightener.pass_through(edit self, frame: [u8]) -> List<u8> {
 
 // Returns the pause's audio, less its share of the excess.
 fn Tightener.end_pause(edit self) -> List<u8> {
+  claim result.size + @withheld() == (old self).withheld()
+  claim result == old @pause_audio or result.size >= @bytes_in(@settings.min_pause)
+  claim @pause.frames == 0 and @pause.first_frame == old @pause.first_frame + old @pause.frames
+
   var audio = copy @pause_audio
   frames = @pacer.allot(@list.spare_frames(@pause), @excess_frames())
   if frames > 0 {
@@ -107,6 +138,12 @@ fn Tightener.excess_frames(self) -> Size {
 // Takes what's left after the last whole frame, and returns the end of the audio.
 pub fn Tightener.finish(take self, rest: [u8]) -> (List<u8>, Outcome) {
   require rest.size < @next_frame_bytes()
+  claim result.0.size + (old self).bytes_in(result.1.list.samples) + result.1.stray_bytes
+    == (old self).withheld() + rest.size
+  claim (old self).bytes_in(result.1.input_samples - (old self).heard()) + result.1.stray_bytes
+    == rest.size
+  claim result.1.stray_bytes < (old self).bytes_in(1)
+  claim result.0.ends_with(rest[..rest.size - result.1.stray_bytes])
 
   width = @settings.format.sample_bytes()
   input_samples = @next_frame().start + rest.size / width
