@@ -40,15 +40,17 @@ pub fn Room.hear(edit self, level: F64) {
 }
 
 fn Room.update_threshold(edit self) {
-  var background = F64.infinity(), loudest = -F64.infinity()
+  var background = F64.infinity(), loudest = -F64.infinity(), was_muted = false
   for peak in @peaks {
-    background = min(background, peak)
+    if peak <= digital_silence { was_muted = true } else { background = min(background, peak) }
     loudest = max(loudest, peak)
   }
 
-  // Lowering the threshold is always safe, so only raising it needs the contrast.
-  threshold = max(background + @margin, digital_silence)
-  if threshold < @threshold or loudest >= threshold + contrast { @threshold = threshold }
+  // Lowering the threshold is always safe. It isn't raised near a mute, since behind a noise gate
+  // the quietest sound is a voice and not the room.
+  threshold = background + @margin
+  may_rise = loudest >= threshold + contrast and not was_muted
+  if threshold < @threshold or may_rise { @threshold = threshold }
 }
 
 pub fn Room.is_quiet(self, level: F64) -> Bool { level <= @threshold }

@@ -47,3 +47,11 @@ test "a blank leader is quiet, and doesn't hide the room" {
   expect room_after([]).is_quiet(-120.0)
   expect room_after([(-120.0, 3), (-20.0, 2), (-60.0, 1)]).is_quiet(-60.0)
 }
+
+test "a mute at the desk doesn't hide the room" {
+  expect room_after([(-20.0, 5), (-60.0, 1), (-120.0, each(1, 100))]).is_quiet(-60.0)
+}
+
+test "behind a noise gate, a soft voice isn't taken for the room" {
+  expect not room_after([(-15.0, 5), (-120.0, 1), (-45.0, 5), (-120.0, 1)]).is_quiet(-45.0)
+}
