@@ -69,11 +69,13 @@ fn check_destinations(options: Options) {
 }
 
 fn check_apart(output: Path, other: Path, complaint: Str) {
-  if "{output}" == "/dev/null" { return }
+  is_same = if io.exists(output) or io.exists(other) {
+    io.is_same_file(output, other)
+  } else {
+    io.is_within(output, other)  // This compares the full paths of files that don't exist yet.
+  }
 
-  // Unlike `is_same_file`, this also sees two names for a file that doesn't exist yet.
-  is_same_name = io.is_within(output, other) and io.is_within(other, output)
-  if is_same_name or io.is_same_file(output, other) { fail Failure.bad_input(complaint) }
+  if is_same and "{output}" != "/dev/null" { fail Failure.bad_input(complaint) }
 }
 
 fn open_audio(path: Path?) -> io.Reader {

@@ -1,4 +1,4 @@
-#!/bin/sh
+#!/usr/bin/env bash
 # Runs the built program, $PROGRAM, in a pipeline.
 set -eu
 
@@ -30,3 +30,7 @@ test "$(wc -c < in.raw)" -eq 1920000
 
 expect_exit 0 tighten in.raw --cues /dev/null --cuts /dev/null --out /dev/null
 tighten in.raw --cuts /dev/stdout --out /dev/null | grep -q ',96000$'
+
+# Any of the four files may be a pipe.
+tighten <(cat in.raw) --cues <(cat cues.txt) --cuts >(cat > /dev/null) --out >(wc -c) |
+  grep -q 1536000
