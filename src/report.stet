@@ -78,6 +78,10 @@ pub fn summary(settings: Settings, outcome: Outcome) -> Text {
   }
 
   lines.push(fit_line(timebase, outcome.output_samples() - settings.slot))
+  if verdict(settings, outcome) is :ended_early {
+    lines.push("The recording seems to have broken off, so the result may be incomplete.")
+  }
+
   lines.join("\n")
 }
 

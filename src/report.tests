@@ -73,6 +73,7 @@ test "audio that doesn't match the running time is pointed out" {
   expect summary(planned, outcome_of(4_752_000)).contains("0:00:01.000 shorter than --running-time")
   expect verdict(planned, outcome_of(4_752_001)) == :fits
   expect verdict(planned, outcome_of(4_752_000)) == :ended_early
+  expect summary(planned, outcome_of(4_752_000)).ends_with("the result may be incomplete.")
 }
 
 test "part of a sample is pointed out" {
