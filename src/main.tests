@@ -97,3 +97,17 @@ test "refuses a WAV file" with scenarios {
       == refused("the audio is a WAV file, and has to be raw samples")
   })
 }
+
+test "whatever fails, no file is left half written, and success means both are there"
+    with scenarios {
+  with_service(() => {
+    expect tighten("in.raw -o good.raw --cuts good.csv").exit_code == 0
+    var code = 0
+    simulate(() => { code = tighten("in.raw").exit_code })
+
+    for (name, good) in [("out.raw", "good.raw"), ("cuts.csv", "good.csv")] {
+      written = read_file_bytes(name)
+      expect written == read_file_bytes(good) or (written is none and code != 0)
+    }
+  })
+}
