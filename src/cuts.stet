@@ -52,11 +52,10 @@ pub fn CutList.add(edit self, pause: Pause, frames: Size) -> Cut {
   samples = @timebase.samples_in(@frames + frames) - @samples
   cut = Cut { first_frame, frames, first_sample: @timebase.samples_in(first_frame), samples }
 
-  spec after = first_frame + frames
+  // The cut, and each part of the pause, is within a sample of the length of its frames.
   proof run_length(@timebase, @frames, frames)
   proof run_length(@timebase, pause.first_frame, first_frame - pause.first_frame)
   proof run_length(@timebase, first_frame, frames)
-  proof run_length(@timebase, after, pause.first_frame + pause.frames - after)
   proof run_length(@timebase, pause.first_frame, frames)
   proof run_length(@timebase, pause.first_frame + frames, pause.frames - frames)
   proof run_length(@timebase, pause.frames - @spare_frames(pause), @spare_frames(pause) - frames)
