@@ -4,6 +4,9 @@
 - At 29.97 frames a second, a frame isn't a whole number of samples, so "whole frames" and "exactly"
   can't both be literal. Here the listed samples add up exactly, and the listed frames agree with
   them to within one sample, however many cuts there are. Is that exact enough?
+- "Streaming" is taken to mean one pass. So a slot that needs nearly all of the spare time, or a
+  service whose pauses dry up late, can be missed where a second pass would have met it. Should a
+  file be read twice?
 
 ## Rules that must always hold
 1. A prayer, a hymn or an intentional silence comes through sample for sample.
@@ -12,3 +15,23 @@
 4. The listed cuts add up exactly to the difference in running time.
 5. Only pauses are cut, and by no more than the slot needs.
 6. If the result is still too long for the slot, I'm told by how much.
+
+## Other rules
+- The excess is rounded up to a frame, so the result may be under the slot by less than a frame. A
+  recording that already fits is unchanged, and is never padded.
+- The cuts aim to be done before the last eighth of the unprotected time, or its last ten seconds
+  if that's more. So early pauses give somewhat more than late ones.
+- Audio that outlasts the running time adds to the excess. The summary uses the real length.
+- A cut is in the middle of its pause, and is joined by a 10 ms linear crossfade inside the pause.
+  At least two frames of a pause stay, whatever the minimum is.
+- A pause with over a minute to spare is treated as several, and each keeps the minimum.
+- The room is the quietest fifth of a second in the last unprotected minute. Until both the room and
+  something much louder have been heard, only digital silence (-90 dBFS or less) is a pause.
+- A frame is quiet only if every channel is.
+- Cues may overlap, come in any order and run past the end. One that starts at or after the running
+  time is refused, as is an unknown kind. The sheet is required, but may be empty.
+- A WAV file is refused, as is a terminal for the audio, or an output that is an input or the other
+  output. An unfinished last sample is dropped and reported.
+- Each named output is replaced whole or not at all, the audio first. So after exit code 3 or an
+  interruption, new audio may sit beside an old cut list. An interrupted run may also leave a hidden
+  temporary file, which the next run removes.
