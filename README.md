@@ -68,9 +68,9 @@ Proved of the filter, for every call that returns:
 - A result that's longer than the slot is never judged to fit.
 
 Only tested: telling a pause from speech, working out the excess and sharing it in proportion,
-keeping unprotected speech intact, reading the options and the cue sheet, the text of the cut list
-and the summary, and reading and writing files. The tests use synthetic sound, including a
-61-minute service, and no real recording.
+keeping unprotected speech intact, splicing at the listed place, reading the options and the cue
+sheet, the text of the cut list and the summary, and reading and writing files. The tests use
+synthetic sound, including a 61-minute service, and no real recording.
 
 Checked at run time: that a cut asks for no more than its pause can spare, and that no index or
 arithmetic goes out of range.
