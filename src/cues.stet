@@ -3,6 +3,7 @@ import ./elapsed { Elapsed, micros_per_second }
 import ./timebase { Timebase }
 
 const kinds: List<Text> = ["prayer", "hymn", "music", "silence"]
+const byte_order_mark = "\u{feff}"
 
 pub data Cue { start: Elapsed, end: Elapsed }
 
@@ -14,9 +15,27 @@ pub table Problem | message: Str {
   past_the_end    | "the cue starts after the running time, but times count from 0:00"
 }
 
+pub data BadLine { line_number: Size, problem: Problem }
+
+// Reads a whole sheet, and refuses it if any line is bad.
+pub fn read_sheet(sheet: [u8], running_time: Elapsed, timebase: Timebase) -> Protection {
+  text = sheet.strip_prefix(byte_order_mark) else sheet
+  var passages = List<Span>(), line_number = 1, at = 0
+  for line in text.split_where(byte => byte is '\r' | '\n') {
+    found = read_line(line, running_time) catch problem { fail BadLine { line_number, problem } }
+    if found is some(cue) { passages.push(cue.span(timebase)) }
+
+    // CR LF is counted once, at its LF.
+    if not text[at + line.size..].starts_with("\r\n") { line_number += 1 }
+    at += line.size + 1
+  }
+
+  Protection(passages)
+}
+
 // Reads `START END KIND [TITLE]`, and returns none for a comment or a blank line. The title isn't
 // read, so it may be in any encoding.
-pub fn read_line(line: [u8], running_time: Elapsed) -> Cue? {
+fn read_line(line: [u8], running_time: Elapsed) -> Cue? {
   words = line.words().list()
   if words.is_empty() or words[0].starts_with("#") { return none }
 

@@ -1,4 +1,7 @@
+import ./timebase { FrameRate }
+
 const hour = Elapsed { micros: 3_600_000_000 }
+const in_milliseconds = Timebase { sample_rate: 1000, frame_rate: FrameRate { nominal: 25 } }
 
 test "reads a cue, with or without a title" {
   line = each("12:30 14:05.5 prayer", " 750\t845.5  Hymn  #304, Be Thou My Vision")
@@ -20,6 +23,27 @@ test "says what's wrong with a line" {
 
 test "the last cue may run past the end" {
   expect read_line("58:00 1:02:00 music", hour) is not none
+}
+
+test "every cue is read, however the lines end" {
+  lines = ["# Sunday", "9 12 hymn Abide with Me", "", "1 2.5 prayer"]
+  ending = each("\n", "\r\n", "\r")
+  sheet = "{each("", "\u{feff}")}{lines.join(ending)}{each("", ending)}"
+  expect read_sheet(sheet, hour, in_milliseconds).passages
+    == [Span { start: 1000, end: 2500 }, Span { start: 9000, end: 12_000 }]
+}
+
+test "a bad line is numbered as an editor would show it" {
+  sheet = ["1 2 hymn", "", "# next", "3 4 sermon"].join(each("\n", "\r\n", "\r"))
+  expect read_sheet(sheet, hour, in_milliseconds) fails BadLine {
+    line_number: 4,
+    problem: :unknown_kind,
+  }
+}
+
+test "a sheet in UTF-16 is refused, and not taken for an empty one" {
+  sheet = "# Sunday\n1 2 hymn\n".bytes.flat_map(byte => [byte, 0].list())
+  expect read_sheet(concat([[0xff, 0xfe], sheet]), hour, in_milliseconds) fails BadLine { .. }
 }
 
 fn span_between(ends: (u8, u8)) -> Span {

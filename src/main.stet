@@ -2,7 +2,7 @@
 import cli
 import io
 import system
-import ./cues { Protection, Span }
+import ./cues { Protection }
 import ./elapsed { Elapsed }
 import ./pcm
 import ./report
@@ -90,18 +90,10 @@ fn open_audio(path: Path?) -> io.Reader {
 }
 
 fn read_cue_sheet(path: Path, running_time: Elapsed, timebase: Timebase) -> Protection {
-  var passages = List<Span>(), line_number = 0
-  io.reader(path).each_line(line => {
-    line_number += 1
-    if cues.read_line(line, running_time) is some(cue) { passages.push(cue.span(timebase)) }
-  }) catch e {
-    fail Failure.bad_input(match e {
-      cues.Problem(problem) => "cue sheet, line {line_number}: {problem.message}"
-      io.Error(error) => "{error}"
-    })
+  sheet = io.reader(path).read_all() catch e { fail Failure.bad_input("{e}") }
+  cues.read_sheet(sheet, running_time, timebase) catch bad {
+    fail Failure.bad_input("cue sheet, line {bad.line_number}: {bad.problem.message}")
   }
-
-  Protection(passages)
 }
 
 // Returns how many bytes are buffered, which is less than `size` only at the end of the input.

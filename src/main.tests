@@ -53,6 +53,14 @@ test "exits with 4 if the stream breaks off" with scenarios {
   with_service(() => { expect tighten("", service()[..size]).exit_code == 4 })
 }
 
+test "a sheet whose lines end in a bare CR still protects its passages" with scenarios {
+  with_service(() => {
+    write_file("cues.txt", "# Sunday\r0:01 0:03 prayer\r0:04 0:06 silence\r")
+    expect tighten("in.raw").exit_code == 1
+    expect read_file_bytes("out.raw") == service()
+  })
+}
+
 test "a bad cue sheet stops the run before anything is written" with scenarios {
   with_service(() => {
     write_file("cues.txt", "1 2 hymn\n\n4 3 prayer\n")
