@@ -17,11 +17,46 @@ pub table Problem | message: Str {
 
 pub data BadLine { line_number: Size, problem: Problem }
 
+spec fn lines_of(sheet: [u8]) -> [[u8]] {
+  text = if sheet.starts_with(byte_order_mark) { sheet[byte_order_mark.size..] } else { sheet }
+  text.split_where(byte => byte is '\r' | '\n')
+}
+
+spec fn is_blank_or_comment(line: [u8]) -> Bool {
+  words = line.word_list()
+  words.size == 0 or words[0].starts_with("#")
+}
+
+// The line's first two words are times, and the span takes in all that's between them.
+spec fn Span.includes_line(self, line: [u8], timebase: Timebase) -> Bool {
+  words = line.word_list()
+  words.size >= 2
+    and read_time(words[0]) returns start
+    and read_time(words[1]) returns end
+    and @start * micros_per_second <= start.micros * timebase.sample_rate
+    and @end * micros_per_second >= end.micros * timebase.sample_rate
+}
+
+// Each line of the sheet that isn't blank or a comment has its passage.
+pub spec fn Protection.follows(self, sheet: [u8], timebase: Timebase) -> Bool {
+  every line in lines_of(sheet) {
+    is_blank_or_comment(line) or any passage in @passages { passage.includes_line(line, timebase) }
+  }
+}
+
 // Reads a whole sheet, and refuses it if any line is bad.
 pub fn read_sheet(sheet: [u8], running_time: Elapsed, timebase: Timebase) -> Protection {
+  claim if succeeds { result.follows(sheet, timebase) }
+
   text = sheet.strip_prefix(byte_order_mark) else sheet
   var passages = List<Span>(), line_number = 1, at = 0
-  for line in text.split_where(byte => byte is '\r' | '\n') {
+  lines = text.split_where(byte => byte is '\r' | '\n')
+  prove lines == lines_of(sheet)
+  for index, line in lines {
+    invariant every done in lines[..index] {
+      is_blank_or_comment(done) or any passage in passages { passage.includes_line(done, timebase) }
+    }
+
     found = read_line(line, running_time) catch problem { fail BadLine { line_number, problem } }
     if found is some(cue) { passages.push(cue.span(timebase)) }
 
@@ -36,6 +71,12 @@ pub fn read_sheet(sheet: [u8], running_time: Elapsed, timebase: Timebase) -> Pro
 // Reads `START END KIND [TITLE]`, and returns none for a comment or a blank line. The title isn't
 // read, so it may be in any encoding.
 fn read_line(line: [u8], running_time: Elapsed) -> Cue? {
+  claim if is_blank_or_comment(line) { succeeds and result is none }
+  claim if succeeds and not is_blank_or_comment(line) {
+    words = line.word_list()
+    result is some(cue) and cue.start == read_time(words[0]) and cue.end == read_time(words[1])
+  }
+
   words = line.words().list()
   if words.is_empty() or words[0].starts_with("#") { return none }
 
@@ -74,6 +115,7 @@ pub spec fn Protection.is_clear(self, start: Int, end: Int) -> Bool {
 }
 
 pub fn Protection.new(passages: [Span]) -> Protection {
+  claim every passage in passages { result.passages.has(passage) }
   claim every passage in passages {
     every sample in passage.start..passage.end { result.covers(sample) }
   }
