@@ -21,7 +21,8 @@
   recording that already fits is unchanged, and is never padded.
 - The cuts aim to be done before the last eighth of the unprotected time, or its last ten seconds
   if that's more. So early pauses give somewhat more than late ones.
-- Audio that outlasts the running time adds to the excess. The summary uses the real length.
+- Audio that outlasts the running time adds to the excess. A pause that ends the recording gives up
+  what the real length needs, as far as it can. The summary uses the real length.
 - A cut is in the middle of its pause, and is joined by a 10 ms linear crossfade inside the pause.
   At least two frames of a pause stay, whatever the minimum is.
 - A pause with over a minute to spare is treated as several, and each keeps the minimum.

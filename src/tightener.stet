@@ -111,12 +111,19 @@ fn Tightener.pass_through(edit self, frame: [u8]) -> List<u8> {
 
 // Returns the pause's audio, less its share of the excess.
 fn Tightener.end_pause(edit self) -> List<u8> {
+  // The excess grows if the recording outlasts its running time.
+  excess = @excess_frames(max(@settings.running_time, @next_frame().start))
+  frames = @pacer.allot(@list.spare_frames(@pause), excess)
+  @release_pause(frames)
+}
+
+// Returns the pause's audio, with this many frames cut from it.
+fn Tightener.release_pause(edit self, frames: Size) -> List<u8> {
   claim result.size + @withheld() == (old self).withheld()
   claim result == old @pause_audio or result.size >= @bytes_in(@settings.min_pause)
   claim @pause.frames == 0 and @pause.first_frame == old @pause.first_frame + old @pause.frames
 
   var audio = copy @pause_audio
-  frames = @pacer.allot(@list.spare_frames(@pause), @excess_frames())
   if frames > 0 {
     cut = @list.add(@pause, frames)
     at = cut.first_sample - @list.timebase.samples_in(@pause.first_frame)
@@ -129,10 +136,9 @@ fn Tightener.end_pause(edit self) -> List<u8> {
   audio
 }
 
-// The frames that still have to go. They grow if the recording outlasts its running time.
-fn Tightener.excess_frames(self) -> Size {
-  length = max(@settings.running_time, @next_frame().start)
-  @list.timebase.frames_covering(max(length - @settings.slot, 0)) - @list.frames
+// The frames that still have to go, if the recording is `length` samples long.
+fn Tightener.excess_frames(self, length: Size) -> Size {
+  max(@list.timebase.frames_covering(max(length - @settings.slot, 0)) - @list.frames, 0)
 }
 
 // Takes what's left after the last whole frame, and returns the end of the audio.
@@ -148,7 +154,9 @@ pub fn Tightener.finish(take self, rest: [u8]) -> (List<u8>, Outcome) {
   width = @settings.format.sample_bytes()
   input_samples = @next_frame().start + rest.size / width
   stray_bytes = rest.size % width
-  var audio = @end_pause()
+
+  // The real length is known now, and there's no later pause to share the excess with.
+  var audio = @release_pause(min(@list.spare_frames(@pause), @excess_frames(input_samples)))
   audio.extend(rest[..rest.size - stray_bytes])
   (audio, Outcome { list: @list, input_samples, stray_bytes })
 }

@@ -54,6 +54,18 @@ test "a recording that outlasts its running time is still tightened" {
   expect tighten(one_pause(), plain_settings(2000, 2000)).1.list.samples == 1000
 }
 
+test "a closing pause makes up an overrun of less than a frame" {
+  input = one_pause() + record([(:room, 2010)])
+  expect tighten(input, plain_settings(6000, 5000)).1.output_samples() == 4970
+}
+
+test "a closing pause gives up what the real length needs, if that's less than was stated" {
+  input = record([(:speech, 1000), (:room, 3000)])
+  running_time = each(4900, 100_000)
+  expect tighten(input, plain_settings(running_time, 4000)).0 == input
+  expect tighten(input, plain_settings(running_time, 3000)).1.output_samples() == 3000
+}
+
 test "dead air is let out a minute at a time" {
   input = one_pause() + record([(:room, 130_000)])
   cuts = tighten(input, plain_settings(134_000, 0)).1.list.cuts
