@@ -1,6 +1,7 @@
 // These tests run the real main on a simulated machine.
 import server/scenarios { CommandResult, read_file, read_file_bytes, run_command, write_file }
-import ./recordings { record }
+import ./recordings { Part, record }
+import ./services { Plan, Service, Studio }
 
 // Seven seconds at 1,000 samples a second. The cue sheet protects the second pause.
 fn service() -> List<u8> {
@@ -117,5 +118,48 @@ test "whatever fails, no file is left half written, and success means both are t
       written = read_file_bytes(name)
       expect written == read_file_bytes(good) or (written is none and code != 0)
     }
+  })
+}
+
+// Runs a drawn service through the command, checks every rule, and returns the samples saved.
+fn broadcast(drawn: Service, plan: Plan) -> Int {
+  var saved = 0
+  scenarios.run(main, autostart: false, () => {
+    write_file("cues.txt", drawn.cue_sheet())
+    ran = tighten(drawn.options(plan), drawn.audio())
+    output = read_file_bytes("out.raw") else panic("no audio: {ran.stderr}")
+    cuts = drawn.read_cuts(read_file("cuts.csv") else panic("no cut list"))
+    drawn.check_cuts(plan, cuts)
+    drawn.check_pauses(plan, output, cuts)
+    drawn.check_edit(output, cuts)
+    drawn.check_report(plan, output, ran.stderr, ran.exit_code)
+    saved = cuts.sum(cut => cut.samples)
+  })
+
+  saved
+}
+
+// How many milliseconds the stated running time is above the real one.
+type Misstatement = Int where -3000 <= it <= 3000
+type Parts = List<Part> where it.size <= 12
+
+// The running time stays past the last cue's start, since the sheet would otherwise be refused.
+fn stated_length(drawn: Service, error: Misstatement) -> Int {
+  last_cue = drawn.stretches.last_where(stretch => stretch.is_protected)?.start else 0
+  max(drawn.length() + drawn.samples_in(error), last_cue + 1)
+}
+
+test "any service keeps the rules, whatever its stated running time" (
+  studio: Studio,
+  parts: Parts,
+  error: Misstatement,
+  excess: u16,
+  min_pause: u8,
+) with scenarios {
+  drawn = Service(studio, parts)
+  _ = broadcast(drawn, Plan {
+    running_time: stated_length(drawn, error),
+    slot: max(drawn.length() - excess, 0),
+    min_pause: drawn.samples_in(4 * Int(min_pause)),
   })
 }

@@ -1,6 +1,7 @@
 // Makes recordings for tests.
 import random
 import ./pcm { Format }
+import ./timebase { FrameRate }
 
 pub const mono = Format { encoding: :s16le, channels: 1 }
 
@@ -8,6 +9,21 @@ pub const mono = Format { encoding: :s16le, channels: 1 }
 pub table Sound | divisor: Int {
   speech        | 4
   room          | 500
+}
+
+pub type Tenths = Int where 0 <= it <= 25
+pub data Part { sound: Sound, tenths: Tenths, extra_ms: u8, is_protected: Bool }
+
+// In milliseconds.
+pub fn Part.length(self) -> Int { 50 + 100 * @tenths + @extra_ms }
+
+// Frames a second are `frames` / `seconds`, written out here so as not to rely on Timebase.
+pub table Video | rate: FrameRate                          | frames: Int | seconds: Int {
+  pal           | FrameRate { nominal: 25 }                | 25          | 1
+  film          | FrameRate { nominal: 24 }                | 24          | 1
+  ntsc          | FrameRate { nominal: 30, is_ntsc: true } | 30_000      | 1001
+  slowest       | FrameRate { nominal: 1 }                 | 1           | 1
+  fastest       | FrameRate { nominal: 240 }               | 240         | 1
 }
 
 // Plays each sound for so many samples.

@@ -1,6 +1,7 @@
 import ./cuts { Cut }
 import ./pcm { Encoding }
-import ./recordings { Sound, mono, record }
+import ./recordings { Part, Sound, Video, mono, record }
+import ./services { FewChannels, saved_before }
 import ./timebase { FrameRate }
 
 // A sample is a millisecond, and a frame is 40 samples.
@@ -77,19 +78,6 @@ test "an empty recording stays empty" {
   expect output.is_empty() and outcome.input_samples == 0
 }
 
-type Tenths = Int where 0 <= it <= 25
-type FewChannels = Int where 1 <= it <= 3
-data Part { sound: Sound, tenths: Tenths, extra_samples: u8, is_protected: Bool }
-
-// Frames a second are `frames` / `seconds`, written out here so as not to rely on Timebase.
-table Video | rate: FrameRate                          | frames: Int | seconds: Int {
-  pal       | FrameRate { nominal: 25 }                | 25          | 1
-  film      | FrameRate { nominal: 24 }                | 24          | 1
-  ntsc      | FrameRate { nominal: 30, is_ntsc: true } | 30_000      | 1001
-  slowest   | FrameRate { nominal: 1 }                 | 1           | 1
-  fastest   | FrameRate { nominal: 240 }               | 240         | 1
-}
-
 test "any service keeps the rules" (
   parts: List<Part>,
   video: Video,
@@ -102,7 +90,7 @@ test "any service keeps the rules" (
   var sounds: List<(Sound, Int)> = [(:speech, 1000), (:room, 1000)], length = 2000
   var passages = List<Span>(), untouchable: List<Span> = [Span { start: 0, end: 1000 }]
   for part in parts {
-    span = Span { start: length, end: length + 50 + 100 * part.tenths + part.extra_samples }
+    span = Span { start: length, end: length + part.length() }
     sounds.push((part.sound, span.end - span.start))
     if part.is_protected { passages.push(span) }
     if part.is_protected or part.sound is :speech { untouchable.push(span) }
@@ -143,8 +131,4 @@ test "any service keeps the rules" (
     removed = saved_before(cuts, next) - saved_before(cuts, span.end)
     expect removed == 0 or next - span.end - removed >= settings.min_pause
   }
-}
-
-fn saved_before(cuts: [Cut], sample: Int) -> Int {
-  cuts.filter(cut => cut.first_sample < sample).sum(cut => cut.samples)
 }

@@ -1,0 +1,190 @@
+// Draws whole services for the tests of the command, and judges what it makes of them. The rules
+// here are written from SPEC.md and NOTES.md, and use none of the filter's arithmetic.
+import ./cuts { Cut }
+import ./pcm { Encoding, Format }
+import ./recordings { Part, Sound, Video, record }
+
+// At the second rate, a time on the cue sheet falls between two samples.
+pub type Rate = Int where it is 1000 | 2205
+pub type FewChannels = Int where 1 <= it <= 3
+
+pub table LineEnd | text: Str {
+  lf              | "\n"
+  cr_lf           | "\r\n"
+  cr              | "\r"
+}
+
+pub data Studio {
+  rate: Rate,
+  video: Video,
+  encoding: Encoding,
+  channels: FewChannels,
+  line_end: LineEnd,
+}
+
+// Positions and lengths are in samples.
+pub data Stretch { sound: Sound, start: Int, end: Int, is_protected: Bool }
+pub data Service { studio: Studio, stretches: List<Stretch> }
+pub data Plan { running_time: Int, slot: Int, min_pause: Int }
+
+// It opens with speech and a pause, so that the room is learned.
+pub fn Service.new(studio: Studio, parts: [Part] = []) -> Service {
+  var service = Service { studio, stretches: [] }
+  service.play(:speech, 1000)
+  service.play(:room, 1000)
+  for part in parts { service.play(part.sound, part.length(), part.is_protected) }
+  service
+}
+
+pub fn Service.play(edit self, sound: Sound, ms: Int, is_protected: Bool = false) {
+  start = @length()
+  @stretches.push(Stretch { sound, start, end: start + @samples_in(ms), is_protected })
+}
+
+pub fn Service.samples_in(self, ms: Int) -> Int { ms * @studio.rate / 1000 }
+pub fn Service.length(self) -> Int { @stretches.last()?.end else 0 }
+
+fn Service.format(self) -> Format {
+  Format { encoding: @studio.encoding, channels: @studio.channels }
+}
+
+pub fn Service.audio(self) -> List<u8> {
+  record(@stretches.map(each => (each.sound, each.end - each.start)), @format())
+}
+
+fn Service.time(self, samples: Int, rounding: Round) -> Text {
+  micros = samples.mul_div(1_000_000, @studio.rate, rounding) else panic("a service is short")
+  "{micros / 1_000_000}.{(micros % 1_000_000).zero_pad(6)}"
+}
+
+// The cues come last first, and their times are rounded inward.
+pub fn Service.cue_sheet(self) -> Text {
+  var lines: List<Text> = ["# Sunday", ""]
+  for stretch in reverse @stretches {
+    if stretch.is_protected {
+      kind = ["prayer", "Hymn #304", "music", "silence"][lines.size % 4]
+      lines.push("{@time(stretch.start, :ceiling)} {@time(stretch.end, :floor)} {kind}")
+    }
+  }
+
+  lines.join(@studio.line_end.text)
+}
+
+pub fn Service.options(self, plan: Plan) -> Text {
+  "--rate {@studio.rate} --fps {@studio.video.rate} --format {@studio.encoding.name}"
+    + " --channels {@studio.channels} --running-time {@time(plan.running_time, :floor)}"
+    + " --slot {@time(plan.slot, :floor)} --min-pause {@time(plan.min_pause, :floor)}"
+}
+
+// Reads the cut list, and checks that its timecodes name the same frames as its numbers.
+pub fn Service.read_cuts(self, csv: Str) -> List<Cut> {
+  var cuts = List<Cut>()
+  for row in csv.lines()[1..] {
+    fields = row.split(',').list()
+    [first_frame, frames, first_sample, samples] = fields[4..].map(number) else panic("bad row")
+    expect number(fields[0]) == cuts.size + 1
+    expect fields[1..4].map(timecode => @frame_at(timecode))
+      == [first_frame, first_frame + frames, first_frame - cuts.sum(cut => cut.frames)]
+    cuts.push(Cut { first_frame, frames, first_sample, samples })
+  }
+
+  cuts
+}
+
+fn number(digits: Str) -> Int { digits.to_int() else panic("expected a number") }
+
+fn Service.frame_at(self, timecode: Str) -> Int {
+  fields = timecode.replace(";", ":").split(':').map(number)
+  minutes = 60 * fields[0] + fields[1]
+  dropped = if @studio.video is :ntsc { 2 * (minutes - minutes / 10) } else { 0 }
+  (60 * minutes + fields[2]) * @studio.video.rate.nominal + fields[3] - dropped
+}
+
+// A frame is `per_frame` / `per_sample` samples long.
+fn Service.frame_fraction(self) -> (Int, Int) {
+  (@studio.rate * @studio.video.seconds, @studio.video.frames)
+}
+
+// The cuts are in order and in step with the picture, and the last frame that went had to go.
+pub fn Service.check_cuts(self, plan: Plan, cuts: [Cut]) {
+  (per_frame, per_sample) = @frame_fraction()
+  var frames = 0, samples = 0, last_end = -1
+  for cut in cuts {
+    frames += cut.frames
+    samples += cut.samples
+    expect cut.frames > 0 and cut.first_sample > last_end
+    expect cut.first_sample == cut.first_frame * per_frame / per_sample
+    expect samples == frames * per_frame / per_sample
+    last_end = cut.first_sample + cut.samples
+  }
+
+  longest = max(plan.running_time, @length())
+  expect frames == 0 or longest - (frames - 1) * per_frame / per_sample > plan.slot
+}
+
+// Each cut and its fade fall between things that mustn't be touched, and leave the minimum there.
+pub fn Service.check_pauses(self, plan: Plan, output: [u8], cuts: [Cut]) {
+  input = @audio()
+  width = @studio.encoding.bytes * @studio.channels
+  untouchable = @stretches.filter(each => each.is_protected or each.sound is :speech)
+  for index, stretch in untouchable {
+    expect cuts.all(cut => {
+      cut.first_sample >= stretch.end or cut.first_sample + cut.samples <= stretch.start
+    })
+
+    moved = stretch.start - saved_before(cuts, stretch.start)
+    expect output[moved * width..].starts_with(input[stretch.start * width..stretch.end * width])
+
+    next = untouchable.get(index + 1)?.start else @length()
+    removed = saved_before(cuts, next) - saved_before(cuts, stretch.end)
+    expect removed == 0 or next - stretch.end - removed >= plan.min_pause
+  }
+}
+
+// Makes the listed cuts as an editor would, from the last one back. The result has to be the same,
+// but for the 10 ms after each join, which lie between the two sounds that are joined.
+pub fn Service.check_edit(self, output: [u8], cuts: [Cut]) {
+  channels = @studio.channels
+  input = @values(@audio())
+  var edited = copy input, actual = @values(output)
+  for cut in reverse cuts {
+    edited.remove_range(cut.first_sample * channels, (cut.first_sample + cut.samples) * channels)
+  }
+
+  expect actual.size == edited.size
+  for cut in reverse cuts {
+    join = (cut.first_sample - saved_before(cuts, cut.first_sample)) * channels
+    for offset in 0..min(@samples_in(10) * channels, edited.size - join) {
+      outgoing = input[cut.first_sample * channels + offset]
+      incoming = edited[join + offset]
+      expect min(outgoing, incoming) <= actual[join + offset] <= max(outgoing, incoming)
+      actual[join + offset] = incoming
+    }
+  }
+
+  expect actual == edited
+}
+
+fn Service.values(self, audio: [u8]) -> List<Int> {
+  List.filled_by(audio.size / @studio.encoding.bytes, at => @studio.encoding.value(audio, at))
+}
+
+// The summary and the exit code tell the truth about the audio that was written.
+pub fn Service.check_report(self, plan: Plan, output: [u8], summary: Str, exit_code: Int) {
+  overrun = output.size / (@studio.encoding.bytes * @studio.channels) - plan.slot
+  ended_early = plan.running_time - @length() >= @studio.rate
+  expect exit_code == if ended_early { 4 } else if overrun > 0 { 1 } else { 0 }
+  expect summary.contains("The result fits the slot.") == (overrun <= 0)
+  if overrun > 0 {
+    ms = (overrun * 1000).ceil_div(@studio.rate)
+    time = "0:{(ms / 60_000).zero_pad(2)}:{(ms / 1000 % 60).zero_pad(2)}.{(ms % 1000).zero_pad(3)}"
+    (per_frame, per_sample) = @frame_fraction()
+    expect summary.contains(
+      "Couldn't save {time} ({(overrun * per_sample).ceil_div(per_frame).with_commas()} frame"
+    )
+  }
+}
+
+pub fn saved_before(cuts: [Cut], sample: Int) -> Int {
+  cuts.filter(cut => cut.first_sample < sample).sum(cut => cut.samples)
+}
