@@ -1,6 +1,6 @@
 // These tests run the real main on a simulated machine.
 import server/scenarios { CommandResult, read_file, read_file_bytes, run_command, write_file }
-import ./recordings { Part, record }
+import ./recordings { Part, Video, record }
 import ./services { Plan, Service, Studio }
 
 // Seven seconds at 1,000 samples a second. The cue sheet protects the second pause.
@@ -162,4 +162,69 @@ test "any service keeps the rules, whatever its stated running time" (
     slot: max(drawn.length() - excess, 0),
     min_pause: drawn.samples_in(4 * Int(min_pause)),
   })
+}
+
+fn expect_to_fit(drawn: Service, running_time: Int, excess: Int) {
+  plan = Plan { running_time, slot: drawn.length() - excess, min_pause: drawn.samples_in(500) }
+  expect broadcast(drawn, plan) >= excess
+}
+
+// Eight seconds can spare this many milliseconds, even at one frame a second.
+type SmallExcess = Int where 1 <= it <= 2000
+
+test "a long closing pause meets the slot, whatever the stated running time" (
+  studio: Studio,
+  parts: Parts,
+  error: Misstatement,
+  excess: SmallExcess,
+) with scenarios {
+  var drawn = Service(studio, parts)
+  drawn.play(:speech, 1000)
+  drawn.play(:room, 8000)
+  expect_to_fit(drawn, stated_length(drawn, error), drawn.samples_in(excess))
+}
+
+test "a long pause before the closing hymn meets the slot" (
+  studio: Studio,
+  parts: Parts,
+  excess: SmallExcess,
+) with scenarios {
+  var drawn = Service(studio, parts)
+  drawn.play(:speech, 1000)
+  drawn.play(:room, 8000)
+  drawn.play(:speech, 20_000, is_protected: true)
+  expect_to_fit(drawn, drawn.length(), drawn.samples_in(excess))
+}
+
+type PhraseMs = Int where 2000 <= it <= 4000
+type PauseMs = Int where 1000 <= it <= 2000
+type Percent = Int where 1 <= it <= 50
+data Phrase { speech: PhraseMs, pause: PauseMs, is_prayer: Bool }
+
+// The slot needs this much of the time that the pauses can spare.
+fn expect_sermon_to_fit(phrases: [Phrase], video: Video, percent: Percent) {
+  var drawn = Service(Studio { rate: 1000, video, encoding: :s16le, channels: 1, line_end: :lf })
+  var spare = 0
+  for phrase in phrases {
+    drawn.play(:speech, phrase.speech, phrase.is_prayer)
+    drawn.play(:room, phrase.pause, phrase.is_prayer)
+    if not phrase.is_prayer { spare += phrase.pause - 500 }
+  }
+
+  drawn.play(:speech, 2000)
+  expect_to_fit(drawn, drawn.length(), spare * percent / 100)
+}
+
+test "a sermon meets a slot that needs up to half of its spare time" (
+  phrases: [Phrase; 30],
+  percent: Percent,
+) with scenarios {
+  expect_sermon_to_fit(phrases, each(:pal, :ntsc), percent)
+}
+
+// This misleads the forecast as much as those phrases can.
+test "a sermon meets the slot though the preacher speeds up" with scenarios {
+  slow = List.filled(5 * each(0..=6), Phrase { speech: 2000, pause: 2000, is_prayer: false })
+  brisk = List.filled(30 - slow.size, Phrase { speech: 4000, pause: 1000, is_prayer: false })
+  expect_sermon_to_fit(slow + brisk, :ntsc, 50)
 }
