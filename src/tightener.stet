@@ -1,6 +1,6 @@
 // The filter. It takes audio a frame at a time, and holds back only the pause that's in progress.
 import ./cues { Protection, Span }
-import ./cuts { CutList, Pause }
+import ./cuts { CutList, Pause, are_over_by }
 import ./pacing { Pacer }
 import ./pcm { Format }
 import ./room { Margin, Room }
@@ -30,7 +30,8 @@ pub type Tightener {
   pause: Pause = Pause { first_frame: 0, frames: 0 },  // It ends where the next frame starts.
   pause_audio: List<u8> = [],
 }
-  claim @list.min_pause == @settings.min_pause
+  claim @list.min_pause == @settings.min_pause and @list.timebase == @settings.timebase
+  claim are_over_by(@list.pauses, @pause, @list.timebase)
   claim @pause_audio.size == @bytes_in(@heard() - @pause.start(@list.timebase))
 
   // No protected sample is ever in a pause, or in a cut.
