@@ -4,6 +4,7 @@ import ./cuts { CutList, Pause, are_over_by }
 import ./pacing { Pacer }
 import ./pcm { Format }
 import ./room { Margin, Room }
+import ./rules { History, avoids_passages, cuts_no_more_than_needed, cuts_only_pauses }
 import ./timebase { Timebase }
 
 const fade_ms = 10
@@ -29,6 +30,7 @@ pub type Tightener {
   list: CutList,
   pause: Pause = Pause { first_frame: 0, frames: 0 },  // It ends where the next frame starts.
   pause_audio: List<u8> = [],
+  history: ProofOnly<History> = proof_only(History {}),
 }
   claim @list.min_pause == @settings.min_pause and @list.timebase == @settings.timebase
   claim are_over_by(@list.pauses, @pause, @list.timebase)
@@ -40,6 +42,13 @@ pub type Tightener {
     @protection.is_clear(cut.first_sample, cut.first_sample + cut.samples)
   }
 
+  claim avoids_passages(@list, @protection)
+
+  // Only pauses are cut, and by no more than the slot needs.
+  claim @history.was_quiet.size == @pause.first_frame + @pause.frames
+  claim @history.is_pause(@pause) and cuts_only_pauses(@list, @history)
+  claim cuts_no_more_than_needed(@list, max(@settings.running_time, @heard()), @settings.slot)
+
 // How many samples have been pushed.
 spec fn Tightener.heard(self) -> Int { @pause.end(@list.timebase) }
 
@@ -49,7 +58,21 @@ spec fn Tightener.bytes_in(self, samples: Int) -> Int { samples * @settings.form
 spec fn Tightener.withheld(self) -> Int { @pause_audio.size + @bytes_in(@list.samples) }
 
 // How a run ended. `stray_bytes` are those of an unfinished last sample, which is dropped.
-pub data Outcome { list: CutList, input_samples: Size, stray_bytes: Size }
+pub data Outcome {
+  list: CutList,
+  input_samples: Size,
+  stray_bytes: Size,
+  history: ProofOnly<History> = proof_only(History {}),
+}
+
+// All that's promised of a whole run, besides what holds of any CutList.
+pub spec fn Outcome.keeps_the_rules(self, settings: Settings, protection: Protection) -> Bool {
+  @list.timebase == settings.timebase
+    and @list.min_pause == settings.min_pause
+    and avoids_passages(@list, protection)
+    and cuts_only_pauses(@list, @history)
+    and cuts_no_more_than_needed(@list, max(settings.running_time, @input_samples), settings.slot)
+}
 
 pub fn Outcome.output_samples(self) -> Size { @input_samples - @list.samples }
 
@@ -90,6 +113,15 @@ pub fn Tightener.push(edit self, frame: [u8]) -> List<u8> {
   // A frame with any protected sample in it comes straight back, unchanged.
   claim if not @protection.is_clear((old self).heard(), @heard()) { result.ends_with(frame) }
 
+  // A frame goes into a pause only if it's unprotected, and quiet for the room. Any other comes
+  // straight back too.
+  claim {
+    is_quiet = not @protection.touches((old self).next_frame())
+      and @room.is_quiet(@settings.format.level(frame))
+    @history.was_quiet == old @history.was_quiet + [is_quiet]
+      and (is_quiet or result.ends_with(frame))
+  }
+
   if @protection.touches(@next_frame()) { return @pass_through(frame) }
 
   level = @settings.format.level(frame)
@@ -99,6 +131,7 @@ pub fn Tightener.push(edit self, frame: [u8]) -> List<u8> {
 
   @pause.frames += 1
   @pause_audio.extend(frame)
+  @history = proof_only(History { was_quiet: @history.was_quiet + [true] })
   longest_spare = longest_spare_seconds * @list.timebase.frame_rate.nominal
   if @list.spare_frames(@pause) >= longest_spare { @end_pause() } else { [] }
 }
@@ -107,38 +140,55 @@ fn Tightener.pass_through(edit self, frame: [u8]) -> List<u8> {
   var audio = @end_pause()
   audio.extend(frame)
   @pause.first_frame += 1
+  @history = proof_only(History { was_quiet: @history.was_quiet + [false] })
   audio
 }
 
 // Returns the pause's audio, less its share of the excess.
 fn Tightener.end_pause(edit self) -> List<u8> {
-  // The excess grows if the recording outlasts its running time.
-  excess = @excess_frames(max(@settings.running_time, @next_frame().start))
-  frames = @pacer.allot(@list.spare_frames(@pause), excess)
-  @release_pause(frames)
-}
-
-// Returns the pause's audio, with this many frames cut from it.
-fn Tightener.release_pause(edit self, frames: Size) -> List<u8> {
   claim result.size + @withheld() == (old self).withheld()
   claim result == old @pause_audio or result.size >= @bytes_in(@settings.min_pause)
   claim @pause.frames == 0 and @pause.first_frame == old @pause.first_frame + old @pause.frames
 
-  var audio = copy @pause_audio
-  if frames > 0 {
-    cut = @list.add(@pause, frames)
-    at = cut.first_sample - @list.timebase.samples_in(@pause.first_frame)
-    fade = @list.timebase.sample_rate * fade_ms / 1000
-    audio = @settings.format.splice(audio, at, cut.samples, fade)
-  }
-
+  // The excess grows if the recording outlasts its running time.
+  excess = @excess_frames(max(@settings.running_time, @next_frame().start))
+  frames = @pacer.allot(@list.spare_frames(@pause), excess)
+  audio = shorten(edit @list, @pause, frames, @settings.format, @pause_audio)
   @pause = Pause { first_frame: @pause.first_frame + @pause.frames, frames: 0 }
   @pause_audio.clear()
   audio
 }
 
+// Lists a cut of this many frames from a pause, and returns what's left of the pause's audio.
+fn shorten(
+  edit list: CutList,
+  pause: Pause,
+  frames: Size,
+  format: Format,
+  audio: [u8],
+) -> List<u8> {
+  proved require are_over_by(list.pauses, pause, list.timebase)
+  proved require audio.size
+    == (pause.end(list.timebase) - pause.start(list.timebase)) * format.sample_bytes()
+  claim list.frames == old list.frames + frames
+  claim list.samples == list.timebase.start_of(list.frames)
+  claim result.size == audio.size - (list.samples - old list.samples) * format.sample_bytes()
+  claim result == audio or result.size >= list.min_pause * format.sample_bytes()
+
+  if frames == 0 { return copy audio }
+
+  cut = list.add(pause, frames)
+  at = cut.first_sample - list.timebase.samples_in(pause.first_frame)
+  format.splice(audio, at, cut.samples, list.timebase.sample_rate * fade_ms / 1000)
+}
+
 // The frames that still have to go, if the recording is `length` samples long.
 fn Tightener.excess_frames(self, length: Size) -> Size {
+  claim length - @list.timebase.start_of(@list.frames + result) <= @settings.slot
+  claim every frames in 0..result {
+    length - @list.timebase.start_of(@list.frames + frames) > @settings.slot
+  }
+
   max(@list.timebase.frames_covering(max(length - @settings.slot, 0)) - @list.frames, 0)
 }
 
@@ -151,13 +201,22 @@ pub fn Tightener.finish(take self, rest: [u8]) -> (List<u8>, Outcome) {
     == rest.size
   claim result.1.stray_bytes < (old self).bytes_in(1)
   claim result.0.ends_with(rest[..rest.size - result.1.stray_bytes])
+  claim result.1.keeps_the_rules(old @settings, old @protection)
+
+  // A closing pause gives up what the real length needs, or else all that it can spare.
+  spec spare = (old @list).spare_frames(old @pause)
+  claim result.1.input_samples - result.1.list.samples <= old @settings.slot
+    or result.1.list.frames == old @list.frames + spare
+  claim result.1.list.frames == old @list.frames
+    or cuts_no_more_than_needed(result.1.list, result.1.input_samples, old @settings.slot)
 
   width = @settings.format.sample_bytes()
   input_samples = @next_frame().start + rest.size / width
   stray_bytes = rest.size % width
 
   // The real length is known now, and there's no later pause to share the excess with.
-  var audio = @release_pause(min(@list.spare_frames(@pause), @excess_frames(input_samples)))
+  frames = min(@list.spare_frames(@pause), @excess_frames(input_samples))
+  var audio = shorten(edit @list, @pause, frames, @settings.format, @pause_audio)
   audio.extend(rest[..rest.size - stray_bytes])
-  (audio, Outcome { list: @list, input_samples, stray_bytes })
+  (audio, Outcome { list: @list, input_samples, stray_bytes, history: @history })
 }

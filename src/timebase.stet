@@ -71,7 +71,7 @@ pub fn Timebase.samples_in(self, frames: Size) -> Size {
 // The fewest frames whose length is at least `samples`.
 pub fn Timebase.frames_covering(self, samples: Size) -> Size {
   claim @start_of(result) >= samples
-  claim if result > 0 { @start_of(result - 1) < samples }
+  claim every frames in 0..result { @start_of(frames) < samples }
 
   (samples * @period_frames()).ceil_div(@period_samples())
 }
