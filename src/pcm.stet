@@ -60,6 +60,12 @@ pub fn Format.splice(self, audio: [u8], at: Size, removed: Size, longest_fade: S
   require (at + removed) * @sample_bytes() <= audio.size
   claim result.size == audio.size - removed * @sample_bytes()
 
+  // But for the fade, it's what came before the cut and then what came after.
+  claim every index in 0..at * @sample_bytes() { result[index] == audio[index] }
+  claim every index in (at + longest_fade) * @sample_bytes()..result.size {
+    result[index] == audio[index + removed * @sample_bytes()]
+  }
+
   width = @sample_bytes()
   fade = min(longest_fade, audio.size / width - at - removed) * width
   outgoing = audio[at * width..]

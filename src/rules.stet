@@ -1,10 +1,19 @@
 // What a whole run has to keep to, as terms for claims. Nothing here is built into the program.
+part proofs/rules
+
 import ./cues { Protection }
-import ./cuts { CutList, Pause }
+import ./cuts { Cut, CutList, Pause }
+import ./timebase { Timebase }
 
 // What a run has been through so far.
 pub spec data History {
+  input: List<u8> = [],
+  output: List<u8> = [],
   was_quiet: List<Bool> = [],  // For each frame, whether it was unprotected and judged quiet.
+}
+
+pub spec fn History.after(self, taken: [u8], returned: [u8]) -> History {
+  History { ..self, input: @input + taken, output: @output + returned }
 }
 
 pub spec fn History.is_pause(self, pause: Pause) -> Bool {
@@ -16,7 +25,7 @@ pub spec fn cuts_only_pauses(list: CutList, history: History) -> Bool {
   every pause in list.pauses { history.is_pause(pause) }
 }
 
-// This covers the fades too, since each is inside its cut's pause.
+// No pause that was cut has a protected sample.
 pub spec fn avoids_passages(list: CutList, protection: Protection) -> Bool {
   every pause in list.pauses {
     protection.is_clear(pause.start(list.timebase), pause.end(list.timebase))
@@ -26,4 +35,76 @@ pub spec fn avoids_passages(list: CutList, protection: Protection) -> Bool {
 // With one frame fewer cut, a recording of this length would miss the slot.
 pub spec fn cuts_no_more_than_needed(list: CutList, length: Int, slot: Int) -> Bool {
   list.frames == 0 or length - list.timebase.start_of(list.frames - 1) > slot
+}
+
+// A cut's fade takes the 10 ms after it, and never goes past the end of its pause.
+pub spec fn is_cut_or_faded(list: CutList, sample: Int) -> Bool {
+  any index, cut in list.cuts {
+    cut.first_sample <= sample < cut.end() + list.timebase.sample_rate / 100
+      and sample < list.pauses[index].end(list.timebase)
+  }
+}
+
+pub spec fn saved_before(cuts: [Cut], sample: Int) -> Int {
+  cuts.sum(cut => if cut.end() <= sample { cut.samples } else { 0 })
+}
+
+// The input's byte `at` is in the output, earlier by just the cuts that are listed before it. A
+// sample has `width` bytes.
+pub spec fn comes_through(list: CutList, width: Int, input: [u8], output: [u8], at: Int) -> Bool {
+  moved = at - saved_before(list.cuts, at / max(width, 1)) * width
+  0 <= at < input.size and 0 <= moved < output.size and output[moved] == input[at]
+}
+
+// The output is the input without the listed cuts, but for their fades.
+pub spec fn is_edit(list: CutList, width: Int, input: [u8], output: [u8]) -> Bool {
+  opaque
+  width > 0
+    and output.size == input.size - list.samples * width
+    and (every cut in list.cuts { cut.end() * width <= input.size })
+    and every at in 0..input.size {
+      is_cut_or_faded(list, at / width) or comes_through(list, width, input, output, at)
+    }
+}
+
+// So a protected passage is in the output byte for byte, and in its place.
+pub proof fn passages_come_through(
+  list: CutList,
+  width: Int,
+  history: History,
+  protection: Protection,
+  at: Int,
+) {
+  require is_edit(list, width, history.input, history.output), avoids_passages(list, protection)
+  require 0 <= at < history.input.size, protection.covers(at / width)
+  claim comes_through(list, width, history.input, history.output, at)
+
+  prove not is_cut_or_faded(list, at / width)
+}
+
+// So is a frame that wasn't quiet.
+pub proof fn speech_comes_through(
+  list: CutList,
+  width: Int,
+  history: History,
+  frame: Size,
+  at: Int,
+) {
+  spec timebase = list.timebase
+
+  require is_edit(list, width, history.input, history.output), cuts_only_pauses(list, history)
+  require frame < history.was_quiet.size, not history.was_quiet[frame]
+  require 0 <= at < history.input.size
+  require timebase.start_of(frame) <= at / width < timebase.start_of(frame + 1)
+
+  claim comes_through(list, width, history.input, history.output, at)
+
+  prove every pause in list.pauses {
+    not (pause.start(timebase) <= at / width < pause.end(timebase))
+  } by {
+    frames_in_order(timebase, frame + 1, pause.first_frame)
+    frames_in_order(timebase, pause.first_frame + pause.frames, frame)
+  }
+
+  prove not is_cut_or_faded(list, at / width)
 }

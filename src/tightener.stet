@@ -4,7 +4,7 @@ import ./cuts { CutList, Pause, are_over_by }
 import ./pacing { Pacer }
 import ./pcm { Format }
 import ./room { Margin, Room }
-import ./rules { History, avoids_passages, cuts_no_more_than_needed, cuts_only_pauses }
+import ./rules { History, avoids_passages, cuts_no_more_than_needed, cuts_only_pauses, is_edit }
 import ./timebase { Timebase }
 
 const fade_ms = 10
@@ -49,6 +49,14 @@ pub type Tightener {
   claim @history.is_pause(@pause) and cuts_only_pauses(@list, @history)
   claim cuts_no_more_than_needed(@list, max(@settings.running_time, @heard()), @settings.slot)
 
+  // What has been returned is all that came before the pause, without the listed cuts.
+  claim @history.input.size == @bytes_in(@pause.start(@list.timebase))
+  claim is_edit(@list, @settings.format.sample_bytes(), @history.input, @history.output)
+
+// All the audio that has been pushed, and all that has been returned.
+pub spec fn Tightener.input(self) -> [u8] { @history.input + @pause_audio }
+pub spec fn Tightener.output(self) -> [u8] { @history.output }
+
 // How many samples have been pushed.
 spec fn Tightener.heard(self) -> Int { @pause.end(@list.timebase) }
 
@@ -69,6 +77,8 @@ pub data Outcome {
 pub spec fn Outcome.keeps_the_rules(self, settings: Settings, protection: Protection) -> Bool {
   @list.timebase == settings.timebase
     and @list.min_pause == settings.min_pause
+    and @history.input.size == @input_samples * settings.format.sample_bytes()
+    and is_edit(@list, settings.format.sample_bytes(), @history.input, @history.output)
     and avoids_passages(@list, protection)
     and cuts_only_pauses(@list, @history)
     and cuts_no_more_than_needed(@list, max(settings.running_time, @input_samples), settings.slot)
@@ -79,6 +89,7 @@ pub fn Outcome.output_samples(self) -> Size { @input_samples - @list.samples }
 pub fn Tightener.new(settings: Settings, take protection: Protection) -> Tightener {
   claim result.settings == settings and result.protection == old protection
   claim result.heard() == 0 and result.withheld() == 0
+  claim result.input() == [] and result.output() == []
 
   timebase = settings.timebase
   unprotected = protection.unprotected_samples(Span { start: 0, end: settings.running_time })
@@ -105,6 +116,7 @@ pub fn Tightener.next_frame_bytes(self) -> Int {
 pub fn Tightener.push(edit self, frame: [u8]) -> List<u8> {
   require frame.size == @next_frame_bytes()
   claim @settings == old @settings and @protection == old @protection
+  claim @input() == (old self).input() + frame and @output() == (old self).output() + result
 
   // Every byte is counted, and is then returned, held back or listed as cut.
   claim @bytes_in(@heard() - (old self).heard()) == frame.size
@@ -131,16 +143,21 @@ pub fn Tightener.push(edit self, frame: [u8]) -> List<u8> {
 
   @pause.frames += 1
   @pause_audio.extend(frame)
-  @history = proof_only(History { was_quiet: @history.was_quiet + [true] })
+  @history = proof_only(History { ..@history, was_quiet: @history.was_quiet + [true] })
   longest_spare = longest_spare_seconds * @list.timebase.frame_rate.nominal
   if @list.spare_frames(@pause) >= longest_spare { @end_pause() } else { [] }
 }
 
 fn Tightener.pass_through(edit self, frame: [u8]) -> List<u8> {
+  proved require frame.size
+    == @bytes_in(@list.timebase.start_of(@pause.first_frame + @pause.frames + 1) - @heard())
+
   var audio = @end_pause()
+  proof rules.keeping(@list, @settings.format.sample_bytes(), @history, frame)
   audio.extend(frame)
   @pause.first_frame += 1
-  @history = proof_only(History { was_quiet: @history.was_quiet + [false] })
+  @history =
+    proof_only(History { ..@history.after(frame, frame), was_quiet: @history.was_quiet + [false] })
   audio
 }
 
@@ -149,11 +166,13 @@ fn Tightener.end_pause(edit self) -> List<u8> {
   claim result.size + @withheld() == (old self).withheld()
   claim result == old @pause_audio or result.size >= @bytes_in(@settings.min_pause)
   claim @pause.frames == 0 and @pause.first_frame == old @pause.first_frame + old @pause.frames
+  claim @history == (old @history).after(old @pause_audio, result)
 
   // The excess grows if the recording outlasts its running time.
   excess = @excess_frames(max(@settings.running_time, @next_frame().start))
   frames = @pacer.allot(@list.spare_frames(@pause), excess)
-  audio = shorten(edit @list, @pause, frames, @settings.format, @pause_audio)
+  audio = shorten(edit @list, @pause, frames, @settings.format, @pause_audio, @history)
+  @history = proof_only(@history.after(@pause_audio, audio))
   @pause = Pause { first_frame: @pause.first_frame + @pause.frames, frames: 0 }
   @pause_audio.clear()
   audio
@@ -166,20 +185,30 @@ fn shorten(
   frames: Size,
   format: Format,
   audio: [u8],
+  history: ProofOnly<History>,
 ) -> List<u8> {
+  proved require history.input.size == pause.start(list.timebase) * format.sample_bytes()
+  proved require is_edit(list, format.sample_bytes(), history.input, history.output)
   proved require are_over_by(list.pauses, pause, list.timebase)
   proved require audio.size
     == (pause.end(list.timebase) - pause.start(list.timebase)) * format.sample_bytes()
+  claim list.pauses == if frames == 0 { old list.pauses } else { old list.pauses + [pause] }
   claim list.frames == old list.frames + frames
   claim list.samples == list.timebase.start_of(list.frames)
   claim result.size == audio.size - (list.samples - old list.samples) * format.sample_bytes()
   claim result == audio or result.size >= list.min_pause * format.sample_bytes()
+  claim is_edit(list, format.sample_bytes(), history.input + audio, history.output + result)
 
-  if frames == 0 { return copy audio }
+  if frames == 0 {
+    proof rules.keeping(list, format.sample_bytes(), history, audio)
+    return copy audio
+  }
 
   cut = list.add(pause, frames)
   at = cut.first_sample - list.timebase.samples_in(pause.first_frame)
-  format.splice(audio, at, cut.samples, list.timebase.sample_rate * fade_ms / 1000)
+  joined = format.splice(audio, at, cut.samples, list.timebase.sample_rate * fade_ms / 1000)
+  proof rules.cutting(old list, list, cut, pause, format.sample_bytes(), history, audio, joined)
+  joined
 }
 
 // The frames that still have to go, if the recording is `length` samples long.
@@ -201,6 +230,8 @@ pub fn Tightener.finish(take self, rest: [u8]) -> (List<u8>, Outcome) {
     == rest.size
   claim result.1.stray_bytes < (old self).bytes_in(1)
   claim result.0.ends_with(rest[..rest.size - result.1.stray_bytes])
+  claim result.1.history.input == (old self).input() + rest[..rest.size - result.1.stray_bytes]
+  claim result.1.history.output == (old self).output() + result.0
   claim result.1.keeps_the_rules(old @settings, old @protection)
 
   // A closing pause gives up what the real length needs, or else all that it can spare.
@@ -216,7 +247,11 @@ pub fn Tightener.finish(take self, rest: [u8]) -> (List<u8>, Outcome) {
 
   // The real length is known now, and there's no later pause to share the excess with.
   frames = min(@list.spare_frames(@pause), @excess_frames(input_samples))
-  var audio = shorten(edit @list, @pause, frames, @settings.format, @pause_audio)
-  audio.extend(rest[..rest.size - stray_bytes])
-  (audio, Outcome { list: @list, input_samples, stray_bytes, history: @history })
+  var audio = shorten(edit @list, @pause, frames, @settings.format, @pause_audio, @history)
+  tail = rest[..rest.size - stray_bytes]
+  spec before_tail = @history.after(@pause_audio, audio)
+  proof rules.keeping(@list, width, before_tail, tail)
+  audio.extend(tail)
+  history: ProofOnly<History> = proof_only(before_tail.after(tail, tail))
+  (audio, Outcome { list: @list, input_samples, stray_bytes, history })
 }
