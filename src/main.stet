@@ -3,7 +3,7 @@ import cli
 import io
 import system
 import ./cues { Protection }
-import ./elapsed { Elapsed }
+import ./elapsed { Elapsed, micros_per_second }
 import ./pcm
 import ./report
 import ./room { Margin }
@@ -41,7 +41,18 @@ Options is cli.Cli {
 
 type Failure = bad_input(Text) | write_failed(Text)
 
+spec fn is_nearest(samples: Int, time: Elapsed, rate: Int) -> Bool {
+  2 * (samples * micros_per_second - time.micros * rate).abs() <= micros_per_second
+}
+
 fn Options.settings(self) -> Settings {
+  claim result.timebase == Timebase { sample_rate: @rate, frame_rate: @fps }
+
+  // The minimum is never rounded down, and the other two lengths are right to half a sample.
+  claim result.min_pause * micros_per_second >= @min_pause.micros * @rate
+  claim is_nearest(result.running_time, @running_time, @rate)
+  claim is_nearest(result.slot, @slot, @rate)
+
   timebase = Timebase { sample_rate: @rate, frame_rate: @fps }
   Settings {
     format: pcm.Format { encoding: @format, channels: @channels },
@@ -90,6 +101,12 @@ fn open_audio(path: Path?) -> io.Reader {
 }
 
 fn read_cue_sheet(path: Path, running_time: Elapsed, timebase: Timebase) -> Protection {
+  claim if succeeds {
+    any io.Reader.read_all(reader, _) returned sheet {
+      reader.name == path.display() and result.follows(sheet, timebase)
+    }
+  }
+
   sheet = io.reader(path).read_all() catch e { fail Failure.bad_input("{e}") }
   cues.read_sheet(sheet, running_time, timebase) catch bad {
     fail Failure.bad_input("cue sheet, line {bad.line_number}: {bad.problem.message}")
@@ -101,20 +118,52 @@ fn fill(edit input: io.Reader, size: Int) -> Int {
   input.fill(size) catch e { fail Failure.bad_input("{e}") }
 }
 
+// Writes audio, and records for the claims that it was written.
+fn send(audio: [u8], edit sent: ProofOnly<List<u8>>, write: fn([u8]) fails io.Error) {
+  write(audio)
+  sent = proof_only(sent + audio)
+}
+
 fn stream(
   edit input: io.Reader,
-  take tightener: Tightener,
+  settings: Settings,
+  protection: Protection,
   write: fn([u8]) fails io.Error,
 ) -> Outcome {
+  require input.position() == 0, input.end == system.no_limit
+  claim if succeeds { result.keeps_the_rules(settings, protection) }
+
+  // The filter gets the whole recording in order, but for an unfinished last sample.
+  claim every contents: List<u8> {
+    if succeeds and io.holds(input.name, contents) {
+      result.history.input.is_prefix_of(contents)
+        and contents.size == result.history.input.size + result.stray_bytes
+        and result.stray_bytes < settings.format.sample_bytes()
+    }
+  }
+
+  spec name = input.name
+  var tightener = Tightener(settings, protection)
+  var sent: ProofOnly<List<u8>> = proof_only([])
   loop {
+    invariant tightener.settings == settings and tightener.protection == protection
+    invariant input.name == name and input.end == system.no_limit
+    invariant sent == tightener.output() and input.position() == tightener.input().size
+    invariant every contents: List<u8> {
+      if io.holds(name, contents) { tightener.input().is_prefix_of(contents) }
+    }
+
     size = tightener.next_frame_bytes()
     if fill(edit input, size) < size { break }
-    write(tightener.push(input.buffered()[..size]))
+    send(tightener.push(input.buffered()[..size]), edit sent, write)
     input.skip(size)
   }
 
   (audio, outcome) = tightener.finish(input.buffered())
-  write(audio)
+  send(audio, edit sent, write)
+
+  // All that the filter returned was written, once and in order.
+  prove sent == outcome.history.output
   outcome
 }
 
@@ -127,7 +176,7 @@ fn run(options: Options, settings: Settings) -> Outcome {
   // The cut list is opened first, so that a bad name is found before the stream is used up.
   io.save_or_print(options.cuts.path(), write_cuts => {
     io.save_or_print(options.out?.path(), write_audio => {
-      outcome = stream(edit input, Tightener(settings, protection), write_audio)
+      outcome = stream(edit input, settings, protection, write_audio)
       write_cuts(report.cut_list_csv(outcome.list))
       finished = outcome
     })

@@ -23,8 +23,8 @@ pub data Settings {
 }
 
 pub type Tightener {
-  settings: Settings,
-  protection: Protection,
+  pub readonly settings: Settings,
+  pub readonly protection: Protection,
   room: Room,
   pacer: Pacer,
   list: CutList,
