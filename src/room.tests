@@ -55,3 +55,20 @@ test "a mute at the desk doesn't hide the room" {
 test "behind a noise gate, a soft voice isn't taken for the room" {
   expect not room_after([(-15.0, 5), (-120.0, 1), (-45.0, 5), (-120.0, 1)]).is_quiet(-45.0)
 }
+
+type Decibels = Int where -120 <= it <= 0
+type Frames = Int where 1 <= it <= 400  // At five a second, that can outlast the room's memory.
+
+test "only digital silence is quiet within 12 dB of the loudest sound so far" (
+  sounds: List<(Decibels, Frames)>,
+  margin: Margin,
+) {
+  var room = Room(5, margin), loudest = -120
+  for (level, frames) in sounds {
+    loudest = max(loudest, level)
+    for _ in 0..frames {
+      room.hear(F64(level))
+      expect not room.is_quiet(F64(max(loudest - 11, -89)))
+    }
+  }
+}
