@@ -100,6 +100,14 @@ test "an output never replaces an input or the other output" with scenarios {
   })
 }
 
+test "refuses to write audio to a terminal" with scenarios {
+  with_service(() => {
+    options = "--fps 25 --running-time 7 --slot 6 --cues cues.txt --cuts cuts.csv"
+    expect run_command("in.raw {options}", has_terminal: true).exit_code == 2
+    expect read_file("cuts.csv") is none
+  })
+}
+
 test "refuses a WAV file" with scenarios {
   with_service(() => {
     expect tighten("", "RIFF....WAVEfmt ")

@@ -49,6 +49,9 @@ pub fn verdict(settings: Settings, outcome: Outcome) -> Verdict {
   }
 
   claim if result is :too_long { outcome.input_samples - outcome.list.samples > settings.slot }
+  claim (result is :ended_early)
+    == (outcome.stray_bytes > 0
+      or settings.running_time - outcome.input_samples >= settings.timebase.sample_rate)
 
   // A running time may be given to the second. If more is missing, the source has probably died.
   missing = settings.running_time - outcome.input_samples
