@@ -51,7 +51,6 @@ pub fn read_sheet(sheet: [u8], running_time: Elapsed, timebase: Timebase) -> Pro
   text = sheet.strip_prefix(byte_order_mark) else sheet
   var passages = List<Span>(), line_number = 1, at = 0
   lines = text.split_where(byte => byte is '\r' | '\n')
-  prove lines == lines_of(sheet)
   for index, line in lines {
     invariant every done in lines[..index] {
       is_blank_or_comment(done) or any passage in passages { passage.includes_line(done, timebase) }

@@ -121,7 +121,6 @@ proof fn fits_pause(timebase: Timebase, pause: Pause, cut: Cut, before: Int, kep
   // The cut, and each part of the pause, is within a sample of the length of its frames.
   cut_end = cut.first_frame + cut.frames
   run_length(timebase, before, cut.frames)
-  run_length(timebase, pause.first_frame, cut.first_frame - pause.first_frame)
   run_length(timebase, cut.first_frame, cut.frames)
   run_length(timebase, cut_end, pause.first_frame + pause.frames - cut_end)
   run_length(timebase, pause.first_frame, cut.frames)

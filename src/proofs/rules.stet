@@ -20,15 +20,7 @@ pub proof fn keeping(list: CutList, width: Int, history: History, audio: [u8]) {
   spec output = history.output + audio
   claim is_edit(list, width, input, output)
 
-  prove every at in history.input.size..input.size {
-    comes_through(list, width, input, output, at)
-  } by {
-    prove every cut in list.cuts { cut.end() <= at / width } by {
-      byte_in_sample(at, cut.end(), width)
-    }
-
-    all_saved(list, at / width)
-  }
+  prove every at in history.input.size..input.size { comes_through(list, width, input, output, at) }
 }
 
 // A pause's audio, which is passed on as `joined` once `cut` has been added to the list.
@@ -72,16 +64,14 @@ pub proof fn cutting(
       prove saved_before(list.cuts, sample) == saved_before(earlier.cuts, sample)
       prove if is_cut_or_faded(earlier, sample) { is_cut_or_faded(list, sample) }
     } else {
-      prove every done in earlier.cuts { done.end() <= start }
       all_saved(earlier, sample)
       if sample < cut.first_sample {
         prove saved_before(list.cuts, sample) == earlier.samples
         prove comes_through(list, width, input, output, at)
       } else if sample < cut.end() + fade {
-        prove list.cuts[earlier.cuts.size] == cut and list.pauses[earlier.cuts.size] == pause
+        // The cut and its fade are the only part that changes.
         prove is_cut_or_faded(list, sample)
       } else {
-        prove saved_before(list.cuts, sample) == list.samples
         prove comes_through(list, width, input, output, at)
       }
     }
