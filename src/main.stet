@@ -124,6 +124,11 @@ fn send(audio: [u8], edit sent: ProofOnly<List<u8>>, write: fn([u8]) fails io.Er
   sent = proof_only(sent + audio)
 }
 
+// All that the filter returned was written, once and in order.
+fn confirm_sent(sent: ProofOnly<List<u8>>, outcome: Outcome) {
+  proved require sent == outcome.history.output
+}
+
 fn stream(
   edit input: io.Reader,
   settings: Settings,
@@ -161,9 +166,7 @@ fn stream(
 
   (audio, outcome) = tightener.finish(input.buffered())
   send(audio, edit sent, write)
-
-  // All that the filter returned was written, once and in order.
-  prove sent == outcome.history.output
+  confirm_sent(sent, outcome)
   outcome
 }
 
