@@ -232,6 +232,7 @@ pub fn Tightener.finish(take self, rest: [u8]) -> (List<u8>, Outcome) {
   claim result.0.ends_with(rest[..rest.size - result.1.stray_bytes])
   claim result.1.history.input == (old self).input() + rest[..rest.size - result.1.stray_bytes]
   claim result.1.history.output == (old self).output() + result.0
+  claim result.1.history.was_quiet == old @history.was_quiet
   claim result.1.keeps_the_rules(old @settings, old @protection)
 
   // A closing pause gives up what the real length needs, or else all that it can spare.
