@@ -7,6 +7,10 @@
 - "Streaming" is taken to mean one pass. So a slot that needs nearly all of the spare time, or a
   service whose pauses dry up late, can be missed where a second pass would have met it. Should a
   file be read twice?
+- One pass also has to trust the stated running time until the audio ends. If that's too long,
+  earlier pauses have already given more than the slot needed, which breaks rule 5. If it's too
+  short, only a pause after that time can make up the difference. Should a file's own size be used
+  in its place?
 
 ## Rules that must always hold
 1. A prayer, a hymn or an intentional silence comes through sample for sample.
@@ -18,7 +22,7 @@
 
 ## Other rules
 - The excess is rounded up to a frame, so the result may be under the slot by less than a frame. A
-  recording that already fits is unchanged, and is never padded.
+  recording that already fits, as does its stated running time, is unchanged. None is ever padded.
 - The cuts aim to be done before the last eighth of the unprotected time, or its last ten seconds
   if that's more. So early pauses give somewhat more than late ones.
 - Audio that outlasts the running time adds to the excess. A pause that ends the recording gives up

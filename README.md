@@ -56,21 +56,41 @@ zero, and at 29.97 and 59.94 the timecode is drop-frame.
 
 ## What's proved, and what's tested
 
-Proved of the filter, for every call that returns:
-- No cut includes a protected sample, and a frame that has one comes back unchanged. Rounding a
-  cue's times to samples leaves none of it out.
-- A pause that the filter has found comes back either unchanged or at least the minimum length.
-- Every cut starts on a frame, and after each one the sound that's been cut is within a sample of
-  the whole frames that have been.
-- The samples that go in are as many as those that come out plus those in the cuts.
-- No pause is allotted more than the excess that it's told remains, and a crossfade's arithmetic
-  stays between the two values that it mixes.
+Proved of every run that finishes (src/rules.stet and src/cuts.stet have the exact terms):
+- The audio that's written is the whole recording, in order, without the listed cuts. Each byte is
+  earlier by just the cuts before it. Only a fade may differ, which takes at most 10 ms after a
+  join and stays inside its pause. An unfinished last sample is dropped.
+- Every line of the cue sheet that isn't blank or a comment becomes a protected passage, or else the
+  sheet is refused. Rounding its times leaves none of it out, and no cut or fade touches it.
+- The cuts are in order and never overlap. Each starts on a frame, and after each one the sound
+  that's been cut is within a sample of the whole frames that have been. Their samples add up
+  exactly to the difference in length.
+- Each cut is inside a pause of its own, and leaves it the minimum length. A pause is a run of
+  unprotected frames that were all judged quiet. Whether that judgment is right is only tested.
+- With one frame fewer cut, the slot would be missed. That goes by the stated running time or the
+  real one, whichever is longer, so overstating it can still cost more than was needed.
+- A pause that ends the recording gives up what the real length needs, or all that it can spare.
 - A result that's longer than the slot is never judged to fit.
 
-Only tested: telling a pause from speech, working out the excess and sharing it in proportion,
-keeping unprotected speech intact, splicing at the listed place, reading the options and the cue
-sheet, the text of the cut list and the summary, and reading and writing files. The tests use
-synthetic sound, including a 61-minute service, and no real recording.
+The proofs stop at the cut list's numbers, before they're written as text, and at the calls that
+read and write files. They suppose that the recording doesn't change while it's read. The settings,
+the cue sheet, the stream and the verdict are each proved, but handing one's result to the next, in
+`main` and `run`, is only tested. No claim rules out a panic.
 
-Checked at run time: that a cut asks for no more than its pause can spare, and that no index or
-arithmetic goes out of range.
+Only tested:
+- Telling a pause from speech, and sharing the excess in proportion.
+- That the slot is met: by a long pause before the closing hymn, and by a sermon that has twice the
+  spare time that's needed. One pass can miss a tighter slot.
+- The sound of a fade. Its arithmetic is proved to stay between the two values that it mixes, but
+  reading and storing those values isn't.
+- Reading a time or an option, that a good cue sheet is accepted, and that nothing else is protected.
+- The text of the cut list, its timecodes, the summary with the time that couldn't be saved, and
+  the exit code.
+- Saving the files, through kills, power cuts and a failing disk.
+
+Generated services go through the whole command, with a cue sheet and a running time that may be
+up to three seconds out, and their audio is compared with an edit that's made from the written cut
+list. A 61-minute service goes through the built program. All of the sound is synthetic.
+
+Checked at run time: that a cut asks for no more than its pause can spare, that the audio is read
+from its start, and that no index or arithmetic goes out of range.
