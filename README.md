@@ -73,9 +73,9 @@ Proved of every run that finishes (src/rules.stet and src/cuts.stet have the exa
 - A result that's longer than the slot is never judged to fit.
 
 The proofs stop at the cut list's numbers, before they're written as text, and at the calls that
-read and write files. They suppose that the recording doesn't change while it's read. The settings,
-the cue sheet, the stream and the verdict are each proved, but handing one's result to the next, in
-`main` and `run`, is only tested. No claim rules out a panic.
+read and write files. They suppose that the recording doesn't change while it's read. Turning the
+options' times into samples, the cue sheet, the stream and the verdict each have a proof, but handing
+one's result to the next, in `main` and `run`, is only tested. No claim rules out a panic.
 
 Only tested:
 - Telling a pause from speech, and sharing the excess in proportion.
