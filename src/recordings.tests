@@ -38,3 +38,11 @@ pub fn record(sounds: [(Sound, Int)], format: Format = mono) -> List<u8> {
 
   audio
 }
+
+// Noise in one channel, whose peak is so many decibels below full scale.
+pub fn noise(decibels: Int, samples: Int) -> List<u8> {
+  peak = (32_767.0 * 10.0.pow(F64(decibels) / 20.0)).to_int() else panic("a level is finite")
+  var rng = random.new(1), audio = List<u8>()
+  for _ in 0..samples { mono.encoding.put(edit audio, rng.below(2 * peak) - peak) }
+  audio
+}

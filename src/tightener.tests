@@ -1,6 +1,6 @@
 import ./cuts { Cut }
 import ./pcm { Encoding }
-import ./recordings { Part, Sound, Video, mono, record }
+import ./recordings { Part, Sound, Video, mono, noise, record }
 import ./services { FewChannels, saved_before }
 import ./timebase { FrameRate }
 
@@ -71,6 +71,17 @@ test "dead air is let out a minute at a time" {
   input = one_pause() + record([(:room, 130_000)])
   cuts = tighten(input, plain_settings(134_000, 0)).1.list.cuts
   expect cuts[1..].map(cut => cut.samples) == [60_000, 60_000, 8800]
+}
+
+// Either way, the soft words are the quietest sound in the room's memory until the pause comes.
+test "soft words aren't cut with the pause after them, at the start or after a breathless minute" {
+  lead_in = each(noise(-12, 2000), one_pause() + noise(-12, 61_000))
+  words = lead_in + noise(-34, 3000)
+  input = words + noise(-54, 2000) + noise(-12, 1000)
+  (output, outcome) = tighten(input, plain_settings(input.size / 2, 0))
+  cut = outcome.list.cuts.last() else panic("expected a cut")
+  expect cut.first_sample > words.size / 2 and cut.samples == 1600
+  expect output.contains(noise(-34, 3000))
 }
 
 test "an empty recording stays empty" {
