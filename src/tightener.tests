@@ -84,6 +84,44 @@ test "soft words aren't cut with the pause after them, at the start or after a b
   expect output.contains(noise(-34, 3000))
 }
 
+type VoiceLevel = Int where -42 <= it <= -6  // The room is at least 12 dB below.
+type VoiceMs = Int where 100 <= it <= 2000
+type PauseMs = Int where 1000 <= it <= 3000
+type Voices = List<(VoiceLevel, VoiceMs)> where 1 <= it.size <= 4
+data Phrase { after_breathless_minute: Bool, voices: Voices, pause: PauseMs }
+type Phrases = List<Phrase> where it.size <= 4
+
+test "the pauses are cut and the words aren't, however a voice rises and falls" (
+  phrases: Phrases,
+  is_gated: Bool,
+) {
+  var input = List<u8>(), pauses = List<Span>()
+  for phrase in phrases {
+    if phrase.after_breathless_minute { input.append(noise(-6, 61_000)) }
+    for (level, ms) in phrase.voices { input.append(noise(level, ms)) }
+    pauses.push(Span { start: input.size / 2, end: input.size / 2 + phrase.pause })
+    if is_gated {
+      input.grow_by(2 * phrase.pause, 0)
+    } else {
+      input.append(noise(-54, phrase.pause))
+    }
+  }
+
+  cuts = tighten(input, plain_settings(input.size / 2, 0)).1.list.cuts
+  expect cuts.all(cut => pauses.any(pause => pause.holds(cut)))
+
+  // The room is only believed once something much louder has been heard.
+  for index, phrase in phrases {
+    if is_gated or phrase.voices.any(voice => voice.0 >= -30) {
+      expect cuts.any(cut => pauses[index].holds(cut))
+    }
+  }
+}
+
+fn Span.holds(self, cut: Cut) -> Bool {
+  @start <= cut.first_sample and cut.first_sample + cut.samples <= @end
+}
+
 test "an empty recording stays empty" {
   (output, outcome) = tighten([], plain_settings(4000, 3000))
   expect output.is_empty() and outcome.input_samples == 0
