@@ -32,6 +32,10 @@
 - A pause with over a minute to spare is treated as several, and each keeps the minimum.
 - The room is the quietest fifth of a second in the last unprotected minute. Until both the room and
   something much louder have been heard, only digital silence (-90 dBFS or less) is a pause.
+- A frame isn't quiet if a fifth of a second within the next ten seconds is more than the margin
+  below it, unless it's digital silence. That spares a soft voice that has passed for the room. It
+  also leaves the pauses in the ten seconds before a mute or a fade-out, and puts a pipe's output
+  that far behind its input.
 - A frame is quiet only if every channel is.
 - Cues may overlap, come in any order and run past the end. One that starts at or after the running
   time is refused, as is an unknown kind. The sheet is required, but may be empty. Its lines may end

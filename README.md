@@ -2,7 +2,7 @@
 
 Shortens the pauses in a church service's audio to meet a broadcast slot. It leaves prayers, hymns
 and intentional silence alone, and lists the matching cuts for the picture. It works in one pass, so
-it can sit in a pipe, and an hour of stereo takes a second or two.
+it can sit in a pipe, and an hour of stereo takes about four seconds.
 
 ## Running it
 

@@ -159,8 +159,8 @@ fn stream(
     }
 
     size = tightener.next_frame_bytes()
-    if fill(edit input, size) < size { break }
-    send(tightener.push(input.buffered()[..size]), edit sent, write)
+    if fill(edit input, size + tightener.lookahead_bytes()) < size { break }
+    send(tightener.push(input.buffered()[..size], input.buffered()[size..]), edit sent, write)
     input.skip(size)
   }
 

@@ -1,6 +1,6 @@
 // These tests run the real main on a simulated machine.
 import server/scenarios { CommandResult, read_file, read_file_bytes, run_command, write_file }
-import ./recordings { Part, Video, record }
+import ./recordings { Part, Video, noise, record }
 import ./services { Plan, Service, Studio }
 
 // Seven seconds at 1,000 samples a second. The cue sheet protects the second pause.
@@ -46,6 +46,15 @@ test "writes both files and exits with 1 if the slot can't be met" with scenario
     expect ran.exit_code == 1 and ran.stderr.ends_with("Couldn't save 0:00:01.160 (29 frames).\n")
     expect read_file_bytes("out.raw")?.size == 2 * 6160
     expect read_file("cuts.csv")?.ends_with(",840\n") == true
+  })
+}
+
+test "listens far enough ahead to spare nine seconds of soft words" with scenarios {
+  words = noise(-12, 1000) + noise(-34, 9000)
+  with_service(() => {
+    write_file("cues.txt", "")
+    expect tighten("--running-time 12 --slot 11", words + noise(-54, 2000)).exit_code == 0
+    expect read_file_bytes("out.raw")?.starts_with(words) == true
   })
 }
 

@@ -4,7 +4,7 @@
 // something much louder has been heard beside it, or a held organ note would pass for a pause.
 
 // Levels are in decibels below full scale.
-const digital_silence = -90.0
+pub const digital_silence = -90.0
 const contrast = 12.0  // How far the loudest sound has to stand above the threshold.
 
 const stretches_per_second = 5
@@ -12,6 +12,10 @@ const remembered_stretches = 60 * stretches_per_second
 
 // How many decibels above the background still count as quiet.
 pub type Margin = Int where 0 <= it <= 40
+
+pub fn frames_in_stretch(frames_per_second: Int) -> Int {
+  frames_per_second.ceil_div(stretches_per_second)
+}
 
 pub type Room {
   margin: F64,
@@ -22,7 +26,7 @@ pub type Room {
 }
 
 pub fn Room.new(frames_per_second: Int, margin: Margin) -> Room {
-  Room { margin: F64(margin), stretch_frames: frames_per_second.ceil_div(stretches_per_second) }
+  Room { margin: F64(margin), stretch_frames: frames_in_stretch(frames_per_second) }
 }
 
 // Learns from the level of the next frame.

@@ -1,6 +1,7 @@
 // The filter. It takes audio a frame at a time, and holds back only the pause that's in progress.
 import ./cues { Protection, Span }
 import ./cuts { CutList, Pause, are_over_by }
+import ./lookahead { Lookahead }
 import ./pacing { Pacer }
 import ./pcm { Format }
 import ./room { Margin, Room }
@@ -26,6 +27,7 @@ pub type Tightener {
   pub readonly settings: Settings,
   pub readonly protection: Protection,
   room: Room,
+  lookahead: Lookahead,
   pacer: Pacer,
   list: CutList,
   pause: Pause = Pause { first_frame: 0, frames: 0 },  // It ends where the next frame starts.
@@ -97,6 +99,7 @@ pub fn Tightener.new(settings: Settings, take protection: Protection) -> Tighten
     settings,
     protection,
     room: Room(timebase.frame_rate.nominal, settings.margin),
+    lookahead: Lookahead(settings.format, timebase, settings.margin),
     pacer: Pacer(timebase.frame_rate.nominal, timebase.frames_covering(unprotected)),
     list: CutList(timebase, settings.min_pause),
   }
@@ -112,8 +115,15 @@ pub fn Tightener.next_frame_bytes(self) -> Int {
   (span.end - span.start) * @settings.format.sample_bytes()
 }
 
-// Takes the next frame, and returns the audio that's now ready to be written.
-pub fn Tightener.push(edit self, frame: [u8]) -> List<u8> {
+pub fn Tightener.lookahead_bytes(self) -> Size { @lookahead.bytes() }
+
+fn Tightener.is_quiet(self, level: F64) -> Bool {
+  @room.is_quiet(level) and not @lookahead.hears_quieter_than(level)
+}
+
+// Takes the next frame, and returns the audio that's now ready to be written. `following` is only
+// listened to. It's the audio after the frame: at least `lookahead_bytes`, or all that's left.
+pub fn Tightener.push(edit self, frame: [u8], following: [u8]) -> List<u8> {
   require frame.size == @next_frame_bytes()
   claim @settings == old @settings and @protection == old @protection
   claim @input() == (old self).input() + frame and @output() == (old self).output() + result
@@ -125,21 +135,22 @@ pub fn Tightener.push(edit self, frame: [u8]) -> List<u8> {
   // A frame with any protected sample in it comes straight back, unchanged.
   claim if not @protection.is_clear((old self).heard(), @heard()) { result.ends_with(frame) }
 
-  // A frame goes into a pause only if it's unprotected, and quiet for the room. Any other comes
-  // straight back too.
+  // A frame goes into a pause only if it's unprotected, and quiet both for the room and for what
+  // follows. Any other comes straight back too.
   claim {
-    is_quiet = not @protection.touches((old self).next_frame())
-      and @room.is_quiet(@settings.format.level(frame))
+    is_quiet =
+      not @protection.touches((old self).next_frame()) and @is_quiet(@settings.format.level(frame))
     @history.was_quiet == old @history.was_quiet + [is_quiet]
       and (is_quiet or result.ends_with(frame))
   }
 
+  @lookahead.advance(following)
   if @protection.touches(@next_frame()) { return @pass_through(frame) }
 
   level = @settings.format.level(frame)
   @room.hear(level)
   @pacer.count_frame()
-  if not @room.is_quiet(level) { return @pass_through(frame) }
+  if not @is_quiet(level) { return @pass_through(frame) }
 
   @pause.frames += 1
   @pause_audio.extend(frame)

@@ -14,7 +14,7 @@ fn tighten(input: [u8], settings: Settings, passages: [Span] = []) -> (List<u8>,
   var tightener = Tightener(settings, Protection(passages)), output = List<u8>(), rest = input
   while rest.size >= tightener.next_frame_bytes() {
     size = tightener.next_frame_bytes()
-    output.append(tightener.push(rest[..size]))
+    output.append(tightener.push(rest[..size], rest[size..]))
     rest = rest[size..]
   }
 
@@ -82,6 +82,12 @@ test "soft words aren't cut with the pause after them, at the start or after a b
   cut = outcome.list.cuts.last() else panic("expected a cut")
   expect cut.first_sample > words.size / 2 and cut.samples == 1600
   expect output.contains(noise(-34, 3000))
+}
+
+test "a pause is spared just before a mute, since it could be a voice behind a gate" {
+  input = one_pause() + noise(-12, 7000) + List.filled(4000, u8(0))
+  expect tighten(input, plain_settings(13_000, 0)).1.list.cuts.map(cut => cut.first_sample)
+    == [11_200]
 }
 
 type VoiceLevel = Int where -42 <= it <= -6  // The room is at least 12 dB below.
