@@ -71,6 +71,15 @@ test "a sheet whose lines end in a bare CR still protects its passages" with sce
   })
 }
 
+test "a cue after a word processor's line break isn't passed over" with scenarios {
+  with_service(() => {
+    write_file("cues.txt", "0:04 0:06 silence Remembrance\u{2028}0:01 0:03 prayer\n")
+    expect tighten("in.raw")
+      == refused("cue sheet, line 1: it has a soft line break or a page break, so use Return there")
+    expect read_file_bytes("out.raw") is none
+  })
+}
+
 test "a bad cue sheet stops the run before anything is written" with scenarios {
   with_service(() => {
     write_file("cues.txt", "1 2 hymn\n\n4 3 prayer\n")
