@@ -33,6 +33,47 @@ test "every cue is read, however the lines end" {
     == [Span { start: 1000, end: 2500 }, Span { start: 9000, end: 12_000 }]
 }
 
+// Every mandatory line break in Unicode (UAX #14).
+table Break           | text: Str  | is_plain: Bool {
+  lf                  | "\n"       | true
+  cr                  | "\r"       | true
+  cr_lf               | "\r\n"     | true
+  vertical_tab        | "\u{b}"    | false
+  form_feed           | "\u{c}"    | false
+  next_line           | "\u{85}"   | false
+  line_separator      | "\u{2028}" | false
+  paragraph_separator | "\u{2029}" | false
+}
+
+type Line = blank | comment | cue | titled_cue
+
+test "every cue that shows on a line of its own is protected, or else the sheet is refused" (
+  lines: List<(Line, Break)>,
+) {
+  var sheet = "", shown = List<Span>()
+  for index, (line, ending) in lines {
+    match line {
+      :blank => {}
+      :comment => sheet.add("# Sunday")
+      :cue => sheet.add("{index} {index + 1} prayer")
+      :titled_cue => sheet.add("{index} {index + 1} hymn Ein’ feste Burg… Å")
+    }
+
+    if line is :cue | :titled_cue {
+      shown.push(Span { start: 1000 * index, end: 1000 * index + 1000 })
+    }
+
+    sheet.add(ending.text)
+  }
+
+  protection = read_sheet(sheet, hour, in_milliseconds) catch _ {
+    expect lines.any(((_, ending)) => not ending.is_plain)
+    return
+  }
+
+  expect protection.passages == shown
+}
+
 test "a bad line is numbered as an editor would show it" {
   sheet = ["1 2 hymn", "", "# next", "3 4 sermon"].join(each("\n", "\r\n", "\r"))
   expect read_sheet(sheet, hour, in_milliseconds) fails BadLine {
