@@ -5,6 +5,9 @@ import ./timebase { Timebase }
 const kinds: List<Text> = ["prayer", "hymn", "music", "silence"]
 const byte_order_mark = "\u{feff}"
 
+// An editor may show these as ending a line, so a cue after one could hide in a title or a comment.
+const other_breaks: List<Text> = ["\u{b}", "\u{c}", "\u{85}", "\u{2028}", "\u{2029}"]
+
 pub data Cue { start: Elapsed, end: Elapsed }
 
 pub table Problem | message: Str {
@@ -13,6 +16,7 @@ pub table Problem | message: Str {
   unknown_kind    | "the kind has to be prayer, hymn, music or silence"
   backwards       | "the cue has to end after it starts"
   past_the_end    | "the cue starts after the running time, but times count from 0:00"
+  other_break     | "it has a soft line break or a page break, so use Return there"
 }
 
 pub data BadLine { line_number: Size, problem: Problem }
@@ -54,6 +58,10 @@ pub fn read_sheet(sheet: [u8], running_time: Elapsed, timebase: Timebase) -> Pro
   for index, line in lines {
     invariant every done in lines[..index] {
       is_blank_or_comment(done) or any passage in passages { passage.includes_line(done, timebase) }
+    }
+
+    if other_breaks.any(other => line.trim().contains(other)) {
+      fail BadLine { line_number, problem: :other_break }
     }
 
     found = read_line(line, running_time) catch problem { fail BadLine { line_number, problem } }

@@ -74,6 +74,10 @@ test "every cue that shows on a line of its own is protected, or else the sheet 
   expect protection.passages == shown
 }
 
+test "a page break between lines hides nothing, and is allowed" {
+  expect read_sheet("1 2 hymn\n\u{c}3 4 prayer\n\u{c}", hour, in_milliseconds).passages.size == 2
+}
+
 test "a bad line is numbered as an editor would show it" {
   sheet = ["1 2 hymn", "", "# next", "3 4 sermon"].join(each("\n", "\r\n", "\r"))
   expect read_sheet(sheet, hour, in_milliseconds) fails BadLine {
