@@ -28,6 +28,10 @@ expect_exit 2 tighten in.raw > cuts.csv
 expect_exit 2 tighten in.raw --cuts /dev/stdout > out.raw
 test "$(wc -c < in.raw)" -eq 1920000
 
+# Nor can a link to a file that isn't there yet.
+ln -s new.raw link.csv
+expect_exit 2 tighten in.raw --out new.raw --cuts link.csv
+
 expect_exit 0 tighten in.raw --cues /dev/null --cuts /dev/null --out /dev/null
 tighten in.raw --cuts /dev/stdout --out /dev/null | grep -q ',96000$'
 
