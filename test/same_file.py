@@ -1,0 +1,67 @@
+#!/usr/bin/env python3
+"""Names a file in every way for each output. No output may replace an input or the other output,
+and a name that leads to a file of its own has to work."""
+import itertools
+import os
+import subprocess
+import tempfile
+from pathlib import Path
+
+RECORDING = bytes(4000)
+SHEET = b"0 0.1 silence\n"
+FILES = {"audio": "in.raw", "--cues": "cues.txt", "--out": "out.raw", "--cuts": "cuts.csv"}
+
+
+def link(target, at):
+    os.symlink(target, at)
+    return at
+
+
+def hard_link(name):
+    if not os.path.exists(name):
+        return name
+    os.link(name, "hard")
+    return "hard"
+
+
+SPELLINGS = {
+    "plain": lambda name: name,
+    "absolute": os.path.abspath,
+    "through a folder": lambda name: f"folder/../{name}",
+    "through a linked folder": lambda name: f"{link('.', 'here')}/{name}",
+    "link": lambda name: link(name, "link"),
+    "absolute link": lambda name: link(os.path.abspath(name), "link"),
+    "link from a folder": lambda name: link(f"../{name}", "folder/link"),
+    "link to a link": lambda name: link(link(name, "first"), "second"),
+    "hard link": hard_link,
+}
+
+
+def check(output, other, spelling, outputs_exist):
+    """Runs with `output` leading to the file that's meant for `other`."""
+    os.mkdir("folder")
+    before = {"in.raw": RECORDING, "cues.txt": SHEET}
+    if outputs_exist:
+        before |= {"out.raw": b"last week's audio", "cuts.csv": b"last week's cuts"}
+    for name, contents in before.items():
+        Path(name).write_bytes(contents)
+
+    names = FILES | {output: SPELLINGS[spelling](FILES[other])}
+    command = [os.environ["PROGRAM"], names.pop("audio"), *itertools.chain(*names.items())]
+    command += "--rate 1000 --running-time 1 --slot 1 --fps 25".split()
+    ran = subprocess.run(command, capture_output=True)
+
+    case = f"{output} as {other}, {spelling}, {outputs_exist=}: {ran.returncode} {ran.stderr}"
+    assert ran.returncode == (0 if output == other else 2), case
+    if output == other:
+        assert Path(names["--out"]).read_bytes() == RECORDING, case
+        assert Path(names["--cuts"]).read_bytes().startswith(b"cut,"), case
+    else:
+        after = {name: Path(name).read_bytes() for name in FILES.values() if os.path.exists(name)}
+        assert after == before, case
+
+
+top = os.getcwd()
+for choices in itertools.product(["--out", "--cuts"], FILES, SPELLINGS, [True, False]):
+    os.chdir(tempfile.mkdtemp(dir=top))
+    check(*choices)
