@@ -1,5 +1,6 @@
 // The command: its options, files and exit codes.
 import cli
+import file_details
 import io
 import system
 import ./cues { Protection }
@@ -77,16 +78,22 @@ fn check_destinations(options: Options) {
   check_apart(options.cuts.path(), input, "--cuts is the recording")
   check_apart(options.cuts.path(), options.cues.path(), "--cuts is the cue sheet")
   check_apart(options.cuts.path(), out, "--cuts is where the audio goes")
+  if would_create_one_file(options.cuts.path(), out) {
+    fail Failure.bad_input("--cuts is where the audio goes")
+  }
+}
+
+// Outputs that don't exist yet are compared by their full paths. A save follows a link even then.
+fn would_create_one_file(first: Path, second: Path) -> Bool {
+  io.stat(first) is none
+    and io.stat(second) is none
+    and io.is_within(file_details.resolve_link(first), file_details.resolve_link(second))
 }
 
 fn check_apart(output: Path, other: Path, complaint: Str) {
-  is_same = if io.exists(output) or io.exists(other) {
-    io.is_same_file(output, other)
-  } else {
-    io.is_within(output, other)  // This compares the full paths of files that don't exist yet.
+  if io.is_same_file(output, other) and "{output}" != "/dev/null" {
+    fail Failure.bad_input(complaint)
   }
-
-  if is_same and "{output}" != "/dev/null" { fail Failure.bad_input(complaint) }
 }
 
 fn open_audio(path: Path?) -> io.Reader {
