@@ -33,6 +33,7 @@ ln -s new.raw link.csv
 expect_exit 2 tighten in.raw --out new.raw --cuts link.csv
 
 expect_exit 0 tighten in.raw --cues /dev/null --cuts /dev/null --out /dev/null
+expect_exit 0 tighten in.raw --cues /dev/null > /dev/null
 tighten in.raw --cuts /dev/stdout --out /dev/null | grep -q ',96000$'
 
 # Any of the four files may be a pipe.
