@@ -91,7 +91,7 @@ fn would_create_one_file(first: Path, second: Path) -> Bool {
 }
 
 fn check_apart(output: Path, other: Path, complaint: Str) {
-  if io.is_same_file(output, other) and "{output}" != "/dev/null" {
+  if io.is_same_file(output, other) and not io.is_same_file(output, "/dev/null") {
     fail Failure.bad_input(complaint)
   }
 }
