@@ -39,3 +39,8 @@ tighten in.raw --cuts /dev/stdout --out /dev/null | grep -q ',96000$'
 # Any of the four files may be a pipe.
 tighten <(cat in.raw) --cues <(cat cues.txt) --cuts >(cat > /dev/null) --out >(wc -c) |
   grep -q 1536000
+
+# The summary can't be sent along with the audio.
+code=0
+tighten in.raw > out.raw 2>&1 || code=$?
+test "$code" -eq 2
