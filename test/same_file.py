@@ -1,5 +1,5 @@
 #!/usr/bin/env python3
-"""Names a file in every way for each output. No output may replace an input or the other output,
+"""Names a file in every way for each output. No output may replace an input or mix with another,
 and a name that leads to a file of its own has to work."""
 import itertools
 import os
@@ -9,6 +9,7 @@ from pathlib import Path
 
 RECORDING = bytes(4000)
 SHEET = b"0 0.1 silence\n"
+TIMES = "--rate 1000 --running-time 1 --slot 1 --fps 25"
 FILES = {"audio": "in.raw", "--cues": "cues.txt", "--out": "out.raw", "--cuts": "cuts.csv"}
 
 
@@ -37,7 +38,7 @@ SPELLINGS = {
 }
 
 
-def check(output, other, spelling, outputs_exist):
+def check_names(output, other, spelling, outputs_exist):
     """Runs with `output` leading to the file that's meant for `other`."""
     os.mkdir("folder")
     before = {"in.raw": RECORDING, "cues.txt": SHEET}
@@ -48,7 +49,7 @@ def check(output, other, spelling, outputs_exist):
 
     names = FILES | {output: SPELLINGS[spelling](FILES[other])}
     command = [os.environ["PROGRAM"], names.pop("audio"), *itertools.chain(*names.items())]
-    command += "--rate 1000 --running-time 1 --slot 1 --fps 25".split()
+    command += TIMES.split()
     ran = subprocess.run(command, capture_output=True)
 
     case = f"{output} as {other}, {spelling}, {outputs_exist=}: {ran.returncode} {ran.stderr}"
@@ -61,7 +62,29 @@ def check(output, other, spelling, outputs_exist):
         assert after == before, case
 
 
+def check_streams(out, stdout, stderr):
+    """However the streams are redirected, a run that succeeds has written just the audio."""
+    Path("in.raw").write_bytes(RECORDING)
+    command = f'"$PROGRAM" in.raw --cues /dev/null --cuts cuts.csv {TIMES} {out} {stderr}'
+    script = f"set -o pipefail; {{ {command}; }} {stdout}"
+    code = subprocess.run(["bash", "-c", script], capture_output=True).returncode
+
+    case = f"{script}: {code}"
+    is_discarded = stdout == "> /dev/null"
+    is_mixed = stderr in ("2>&1", "2>> /dev/stdout") and not is_discarded
+    assert code == (2 if is_mixed else 0), case
+    assert is_mixed or is_discarded or Path("out.raw").read_bytes() == RECORDING, case
+
+
 top = os.getcwd()
 for choices in itertools.product(["--out", "--cuts"], FILES, SPELLINGS, [True, False]):
     os.chdir(tempfile.mkdtemp(dir=top))
-    check(*choices)
+    check_names(*choices)
+
+for choices in itertools.product(
+    ["", "--out -", "--out /dev/stdout"],
+    ["> out.raw", ">> out.raw", "| cat > out.raw", "> /dev/null"],
+    ["", "2> log", "2> /dev/null", "2>&1", "2>> /dev/stdout"],
+):
+    os.chdir(tempfile.mkdtemp(dir=top))
+    check_streams(*choices)
