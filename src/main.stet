@@ -75,6 +75,11 @@ fn check_destinations(options: Options) {
   out: Path = options.out?.path() else "/dev/stdout"
   check_apart(out, input, "the output is the recording itself")
   check_apart(out, options.cues.path(), "the output is the cue sheet")
+  check_apart(
+    out,
+    "/dev/stderr",
+    "standard error is where the audio goes, so the summary would spoil it",
+  )
   check_apart(options.cuts.path(), input, "--cuts is the recording")
   check_apart(options.cuts.path(), options.cues.path(), "--cuts is the cue sheet")
   check_apart(options.cuts.path(), out, "--cuts is where the audio goes")
