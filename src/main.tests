@@ -126,6 +126,15 @@ test "refuses to write audio to a terminal" with scenarios {
   })
 }
 
+test "refuses to read audio from a terminal" with scenarios {
+  with_service(() => {
+    options = "--fps 25 --running-time 7 --slot 6 --cues cues.txt --cuts cuts.csv -o out.raw"
+    write_file("out.raw", "the last run's audio")
+    expect run_command(options, has_terminal: true).exit_code == 2
+    expect read_file("out.raw") == "the last run's audio"
+  })
+}
+
 test "refuses a WAV file" with scenarios {
   with_service(() => {
     expect tighten("", "RIFF....WAVEfmt ")
