@@ -1,0 +1,23 @@
+#!/usr/bin/env python3
+"""Runs at a terminal. It's refused for the audio, in or out and by any name, but not for the rest."""
+import itertools
+import os
+import pty
+import subprocess
+from pathlib import Path
+
+Path("in.raw").write_bytes(bytes(400))
+_keyboard, terminal = pty.openpty()
+sources = ["in.raw", "", "-", "/dev/stdin", os.ttyname(terminal)]
+outputs = ["-o out.raw", "", "-o -", "-o /dev/stdout", f"-o {os.ttyname(terminal)}"]
+
+for source, output in itertools.product(sources, outputs):
+    options = "--rate 1000 --running-time 0.1 --slot 1 --fps 25 --cues /dev/null --cuts cuts.csv"
+    command = [os.environ["PROGRAM"], *f"{source} {output} {options}".split()]
+    ran = subprocess.run(command, stdin=terminal, stdout=terminal, stderr=subprocess.PIPE, timeout=20)
+
+    case = f"{source} {output}: {ran.returncode} {ran.stderr}"
+    if (source, output) == ("in.raw", "-o out.raw"):
+        assert ran.returncode == 0, case
+    else:
+        assert ran.returncode == 2 and b"terminal" in ran.stderr, case
