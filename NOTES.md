@@ -40,9 +40,9 @@
 - Cues may overlap, come in any order and run past the end. One that starts at or after the running
   time is refused, as is an unknown kind. The sheet is required, but may be empty. Its lines may end
   in LF, CR LF or CR. A soft line break or a page break inside a line is refused.
-- A WAV file is refused, as is a terminal for the audio, or an output that is an input or the other
-  output, or audio that goes where standard error does. An unfinished last sample is dropped and
-  reported.
+- A WAV file is refused, as is audio on a standard stream that's a terminal. So is an output that
+  is an input or the other output, and audio that goes where standard error does, but any of them
+  may be /dev/null. An unfinished last sample is dropped and reported.
 - Each named output is replaced whole or not at all, the audio first. So after exit code 3 or an
   interruption, new audio may sit beside an old cut list. An interrupted run may also leave a hidden
   temporary file, which the next run removes.

@@ -65,10 +65,15 @@ fn Options.settings(self) -> Settings {
   }
 }
 
-// Refuses outputs that would replace an input or each other, even by the shell's redirection.
-fn check_destinations(options: Options) {
-  if options.out?.path() is none and Terminal.is_terminal(:output) {
+// Refuses a terminal for the audio, and outputs that would spoil an input or each other, even by
+// the shell's redirection.
+fn check_files(options: Options) {
+  if Terminal.is_terminal(:output) and leads_to_stream(options.out?.path(), "/dev/stdout") {
     fail Failure.bad_input("raw audio can't go to a terminal, so give --out or a pipe")
+  }
+
+  if Terminal.is_terminal(:input) and leads_to_stream(options.input?.path(), "/dev/stdin") {
+    fail Failure.bad_input("raw audio can't come from a terminal, so name a file or give a pipe")
   }
 
   input: Path = options.input?.path() else "/dev/stdin"
@@ -86,6 +91,12 @@ fn check_destinations(options: Options) {
   if would_create_one_file(options.cuts.path(), out) {
     fail Failure.bad_input("--cuts is where the audio goes")
   }
+}
+
+// With no path, the standard stream is used.
+fn leads_to_stream(path: Path?, standard_stream: Path) -> Bool {
+  named = path else return true
+  io.is_same_file(named, standard_stream)
 }
 
 // Outputs that don't exist yet are compared by their full paths. A save follows a link even then.
@@ -183,7 +194,7 @@ fn stream(
 }
 
 fn run(options: Options, settings: Settings) -> Outcome {
-  check_destinations(options) catch io.Error(e) { fail Failure.bad_input("{e}") }
+  check_files(options) catch io.Error(e) { fail Failure.bad_input("{e}") }
   protection = read_cue_sheet(options.cues.path(), options.running_time, settings.timebase)
   var input = open_audio(options.input?.path()) catch io.Error(e) { fail Failure.bad_input("{e}") }
   var finished: Outcome? = none
