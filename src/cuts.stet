@@ -71,6 +71,14 @@ pub fn CutList.spare_frames(self, pause: Pause) -> Size {
     left > @min_pause or (left == @min_pause and @timebase.has_even_frames())
   }
 
+  // With one frame fewer left, the pause would be under two frames, or could be under the minimum.
+  claim {
+    fewer = pause.frames - result - 1
+    fewer < 2
+      or @timebase.start_of(fewer) < @min_pause
+      or (@timebase.start_of(fewer) == @min_pause and not @timebase.has_even_frames())
+  }
+
   // Where frames vary in length, a cut may take one sample more than its own frames hold.
   rounding = if @timebase.has_even_frames() { 0 } else { 1 }
   kept = max(@timebase.frames_covering(@min_pause + rounding), 2)

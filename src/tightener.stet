@@ -138,8 +138,10 @@ pub fn Tightener.push(edit self, frame: [u8], following: [u8]) -> List<u8> {
   // A frame goes into a pause only if it's unprotected, and quiet both for the room and for what
   // follows. Any other comes straight back too.
   claim {
-    is_quiet =
-      not @protection.touches((old self).next_frame()) and @is_quiet(@settings.format.level(frame))
+    frame_level = @settings.format.level(frame)
+    is_quiet = not @protection.touches((old self).next_frame())
+      and @room.is_quiet(frame_level)
+      and not @lookahead.hears_quieter_than(frame_level)
     @history.was_quiet == old @history.was_quiet + [is_quiet]
       and (is_quiet or result.ends_with(frame))
   }
