@@ -5,12 +5,26 @@
   can't both be literal. Here the listed samples add up exactly, and the listed frames agree with
   them to within one sample, however many cuts there are. Is that exact enough?
 - "Streaming" is taken to mean one pass. So a slot that needs nearly all of the spare time, or a
-  service whose pauses dry up late, can be missed where a second pass would have met it. Should a
-  file be read twice?
+  service whose pauses dry up late, can be missed where a second pass would have met it. With one
+  early gap of 30 s and then a brisk sermon, only 4 s of a needed 10 s are saved. Should a file be
+  read twice?
 - One pass also has to trust the stated running time until the audio ends. If that's too long,
   earlier pauses have already given more than the slot needed, which breaks rule 5. If it's too
   short, only a pause after that time can make up the difference. Should a file's own size be used
   in its place?
+- Audio that's much longer than the running time is only pointed out in the summary. But the cause
+  may be a wrong `--rate` or `--channels`, which puts every cue in the wrong place. Should it have
+  an exit code, as audio that's too short does?
+- Going by loudness, some sound still passes for a pause, which breaks rule 5: unmarked soft music,
+  a soft voice that runs for over ten seconds with no gap while the room isn't known, and a voice
+  that's softer than another channel's hum. Should each channel have a room of its own? Should cuts
+  be held back when in doubt, and more slots be missed?
+- Some real pauses are left: those in the ten seconds before a mute or a fade-out, those in the
+  minute after a fade-in, and many in a room that hovers at -90 dBFS. Is that time needed?
+- `12.30 14.05 prayer` is read as seconds, and a second cue on a line is read as the first one's
+  title. Either leaves a prayer unprotected, with no warning. Should they be refused?
+- Audio that breaks off, even before its first sample, still replaces both outputs, with exit code
+  4. Should the old ones be kept?
 
 ## Rules that must always hold
 1. A prayer, a hymn or an intentional silence comes through sample for sample.

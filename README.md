@@ -34,7 +34,8 @@ If it says "Couldn't save" instead, try a lower `--min-pause` (0.5 seconds), or 
 (6 dB), which is how far above the room's noise still counts as a pause. `--help` lists every option.
 
 Pauses are found by loudness alone. So mark all music, since a soft passage can pass for the room,
-and lower `--margin` if a voice is barely louder than the room.
+and lower `--margin` if a voice is barely louder than the room. A voice that's softer than the noise
+on another channel is taken for a pause.
 
 | Exit code | Meaning |
 |-|-|
@@ -79,14 +80,17 @@ one's result to the next, in `main` and `run`, is only tested. No claim rules ou
 
 Only tested:
 - Telling a pause from speech, and sharing the excess in proportion.
-- That the slot is met: by a long pause before the closing hymn, and by a sermon that has twice the
-  spare time that's needed. One pass can miss a tighter slot.
+- That the slot is met: by a long pause just before the closing hymn, and by a sermon whose pauses
+  are spread through it and have twice the spare time that's needed. One pass can miss a tighter
+  slot, or an easy one if most of the spare time comes early.
 - The sound of a fade. Its arithmetic is proved to stay between the two values that it mixes, but
   reading and storing those values isn't.
+- How long a frame is at each frame rate, which the proofs take from the code.
 - Reading a time or an option, that a good cue sheet is accepted, and that nothing else is protected.
 - The text of the cut list, its timecodes, the summary with the time that couldn't be saved, and
   the exit code.
-- Saving the files, through kills, power cuts and a failing disk.
+- Saving the files, through kills, power cuts and a failing disk, and that no output spoils an input
+  or the other output.
 
 Generated services go through the whole command, with a cue sheet and a running time that may be
 up to three seconds out, and their audio is compared with an edit that's made from the written cut
