@@ -80,6 +80,22 @@ test "a cue after a word processor's line break isn't passed over" with scenario
   })
 }
 
+test "a time such as 12.30 is refused, since it may mean minutes" with scenarios {
+  with_service(() => {
+    write_file("cues.txt", "0.01 0.03 prayer\n")
+    expect tighten("in.raw")
+      == refused("cue sheet, line 1: a time like 12.30 is unclear, so write 12:30 or 0:12.30")
+  })
+}
+
+test "a second cue on a line isn't taken for a title" with scenarios {
+  with_service(() => {
+    write_file("cues.txt", "# Sunday\n0:00 0:01 hymn Be Thou My Vision 0:04 0:06 Prayer\n")
+    expect tighten("in.raw")
+      == refused("cue sheet, line 2: the title holds another cue, so put each on its own line")
+  })
+}
+
 test "a bad cue sheet stops the run before anything is written" with scenarios {
   with_service(() => {
     write_file("cues.txt", "1 2 hymn\n\n4 3 prayer\n")
