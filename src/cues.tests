@@ -74,6 +74,55 @@ test "every cue that shows on a line of its own is protected, or else the sheet 
   expect protection.passages == shown
 }
 
+// The ways that someone might write twelve and a half minutes.
+type Spelling = clock | clock_with_hundredths | dotted_clock | seconds | tenths | millionths
+
+fn Spelling.write(self, seconds: Int) -> Text {
+  match self {
+    :clock => "{seconds / 60}:{(seconds % 60).zero_pad(2)}"
+    :clock_with_hundredths => "{seconds / 60}:{(seconds % 60).zero_pad(2)}.00"
+    :dotted_clock => "{seconds / 60}.{(seconds % 60).zero_pad(2)}"
+    :seconds => "{seconds}"
+    :tenths => "{seconds}.0"
+    :millionths => "{seconds}.000000"
+  }
+}
+
+table Wording | text: Str {
+  plain       | "prayer"
+  capitals    | "SILENCE"
+  numbered    | "Hymn #304"
+  verses      | "music Psalm 23 1 4"
+  timed_title | "prayer at 12.30 in silence"
+}
+
+data Written { start: Spelling, end: Spelling, wording: Wording, shares_line: Bool }
+type WrittenCues = List<Written> where it.size <= 5
+
+test "a sheet protects just what its writer meant, or its first unclear line is refused" (
+  cues: WrittenCues,
+) {
+  var lines: List<Text> = ["# 12.30 14.05 prayer"], meant = List<Span>(), unclear = List<Int>()
+  for index, cue in cues {
+    start = 750 + 100 * index
+    text = "{cue.start.write(start)} {cue.end.write(start + 95)} {cue.wording.text}"
+    is_second = cue.shares_line and index > 0
+    if is_second { lines[lines.size - 1].add("\t{text}") } else { lines.push(text) }
+    if is_second or cue.start is :dotted_clock or cue.end is :dotted_clock {
+      unclear.push(lines.size)
+    }
+
+    meant.push(Span { start: 1000 * start, end: 1000 * (start + 95) })
+  }
+
+  protection = read_sheet(lines.join("\n"), hour, in_milliseconds) catch bad {
+    expect bad.line_number == unclear.first()
+    return
+  }
+
+  expect protection.passages == meant and unclear.is_empty()
+}
+
 test "a page break between lines hides nothing, and is allowed" {
   expect read_sheet("1 2 hymn\n\u{c}3 4 prayer\n\u{c}", hour, in_milliseconds).passages.size == 2
 }
