@@ -21,8 +21,6 @@
   be held back when in doubt, and more slots be missed?
 - Some real pauses are left: those in the ten seconds before a mute or a fade-out, those in the
   minute after a fade-in, and many in a room that hovers at -90 dBFS. Is that time needed?
-- `12.30 14.05 prayer` is read as seconds, and a second cue on a line is read as the first one's
-  title. Either leaves a prayer unprotected, with no warning. Should they be refused?
 - Audio that breaks off, even before its first sample, still replaces both outputs, with exit code
   4. Should the old ones be kept?
 
@@ -54,6 +52,8 @@
 - Cues may overlap, come in any order and run past the end. One that starts at or after the running
   time is refused, as is an unknown kind. The sheet is required, but may be empty. Its lines may end
   in LF, CR LF or CR. A soft line break or a page break inside a line is refused.
+- A cue's time is refused if it has no colon and exactly two digits after its point, as 12.30 has.
+  An option's isn't. A title is refused if it has two times and a kind as consecutive words.
 - A WAV file is refused, as is audio on a standard stream that's a terminal. So is an output that
   is an input or the other output, and audio that goes where standard error does, but any of them
   may be /dev/null. An unfinished last sample is dropped and reported.

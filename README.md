@@ -8,7 +8,7 @@ it can sit in a pipe, and an hour of stereo takes about four seconds.
 
 Build it with `stet build -o tmp/tighten`. Then write a cue sheet, cues.txt, with a line for each
 passage to protect. Times count from the start of the recording, and the kind is `prayer`, `hymn`,
-`music` or `silence`.
+`music` or `silence`. Write 12:30, or 0:12.30 if you mean seconds, since 12.30 is refused.
 
     # start  end      kind     title, if you like
     0:00     4:00     hymn     Be Thou My Vision
@@ -87,6 +87,7 @@ Only tested:
   reading and storing those values isn't.
 - How long a frame is at each frame rate, which the proofs take from the code.
 - Reading a time or an option, that a good cue sheet is accepted, and that nothing else is protected.
+  That an unclear time or a second cue on a line is refused.
 - The text of the cut list, its timecodes, the summary with the time that couldn't be saved, and
   the exit code.
 - Saving the files, through kills, power cuts and a failing disk, and that no output spoils an input

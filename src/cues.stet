@@ -13,7 +13,9 @@ pub data Cue { start: Elapsed, end: Elapsed }
 pub table Problem | message: Str {
   incomplete      | "expected START END KIND, as in `12:30 14:05 prayer`"
   bad_time        | "expected a time, such as 12:30 or 1:02:03.5"
+  unclear_time    | "a time like 12.30 is unclear, so write 12:30 or 0:12.30"
   unknown_kind    | "the kind has to be prayer, hymn, music or silence"
+  second_cue      | "the title holds another cue, so put each on its own line"
   backwards       | "the cue has to end after it starts"
   past_the_end    | "the cue starts after the running time, but times count from 0:00"
   other_break     | "it has a soft line break or a page break, so use Return there"
@@ -75,8 +77,8 @@ pub fn read_sheet(sheet: [u8], running_time: Elapsed, timebase: Timebase) -> Pro
   Protection(passages)
 }
 
-// Reads `START END KIND [TITLE]`, and returns none for a comment or a blank line. The title isn't
-// read, so it may be in any encoding.
+// Reads `START END KIND [TITLE]`, and returns none for a comment or a blank line. The title is only
+// searched for another cue, so it may be in any encoding.
 fn read_line(line: [u8], running_time: Elapsed) -> Cue? {
   claim if is_blank_or_comment(line) { succeeds and result is none }
   claim if succeeds and not is_blank_or_comment(line) {
@@ -89,7 +91,9 @@ fn read_line(line: [u8], running_time: Elapsed) -> Cue? {
 
   [start, end, kind, ..] = words else fail Problem.incomplete
   cue = Cue { start: read_time(start), end: read_time(end) }
-  if not kinds.any(known => kind.equals_no_case_ascii(known)) { fail Problem.unknown_kind }
+  if is_unclear(start) or is_unclear(end) { fail Problem.unclear_time }
+  if not is_kind(kind) { fail Problem.unknown_kind }
+  if holds_cue(words[3..]) { fail Problem.second_cue }
   if cue.end.micros <= cue.start.micros { fail Problem.backwards }
 
   // Such a sheet was probably timed by another clock, and would leave its prayers unprotected.
@@ -98,6 +102,20 @@ fn read_line(line: [u8], running_time: Elapsed) -> Cue? {
 }
 
 fn read_time(word: [u8]) -> Elapsed { Elapsed.read(word.utf8_lossy()) else fail Problem.bad_time }
+
+fn is_time(word: [u8]) -> Bool { Elapsed.read(word.utf8_lossy()) is not none }
+fn is_kind(word: [u8]) -> Bool { kinds.any(known => word.equals_no_case_ascii(known)) }
+
+// 12.30 would be read as seconds, but it's also how many people write 12:30.
+fn is_unclear(time: [u8]) -> Bool { not time.has(':') and time.cut('.').1?.size == 2 }
+
+fn holds_cue(title: [[u8]]) -> Bool {
+  for at in 2..title.size {
+    if is_time(title[at - 2]) and is_time(title[at - 1]) and is_kind(title[at]) { return true }
+  }
+
+  false
+}
 
 // The samples from `start` up to, but not including, `end`.
 pub data Span { start: Size, end: Size }

@@ -16,7 +16,9 @@ test "skips comments and blank lines" {
 test "says what's wrong with a line" {
   expect read_line("1:00 2:00", hour) fails :incomplete
   expect read_line("1:00 2:0 hymn", hour) fails :bad_time
+  expect read_line(each("12.30 14:05 prayer", "12:30 845.00 prayer"), hour) fails :unclear_time
   expect read_line("1:00 2:00 sermon", hour) fails :unknown_kind
+  expect read_line("0:00 4:00 hymn 12:30 14:05 prayer", hour) fails :second_cue
   expect read_line(each("2:00 1:00 hymn", "2:00 2:00 hymn"), hour) fails :backwards
   expect read_line("10:05:00 10:08:00 prayer", hour) fails :past_the_end
 }
