@@ -58,6 +58,24 @@ test "listens far enough ahead to spare nine seconds of soft words" with scenari
   })
 }
 
+// The right channel hums at -38 dB. The left is at -60 dB in a gap, and -40 dB for the soft words.
+fn over_hum(gap_ms: Int) -> Text {
+  loud = "zzaa  ad".repeat(500)
+  soft = "aaaaacad".repeat(500)
+  gap = "!aaaaaad".repeat(gap_ms / 2)
+  "!aaaaaad".repeat(200) + loud + gap + soft + gap + loud
+}
+
+test "soft words on the left aren't cut while the right hums" with scenarios {
+  with_service(() => {
+    write_file("cues.txt", "")
+    write_file("in.raw", over_hum(1000))
+    ran = tighten("in.raw --channels 2 --running-time 5.4 --slot 3.4 --min-pause 0.4")
+    expect ran.exit_code == 1 and ran.stderr.ends_with("Couldn't save 0:00:00.800 (20 frames).\n")
+    expect read_file("out.raw") == over_hum(400)
+  })
+}
+
 test "exits with 4 if the stream breaks off" with scenarios {
   size = each(0, 8000, 13_999)
   with_service(() => { expect tighten("", service()[..size]).exit_code == 4 })
