@@ -46,3 +46,13 @@ pub fn noise(decibels: Int, samples: Int) -> List<u8> {
   for _ in 0..samples { mono.encoding.put(edit audio, rng.below(2 * peak) - peak) }
   audio
 }
+
+// Joins channels of the same length, each of them 16-bit.
+pub fn interleave(channels: [List<u8>]) -> List<u8> {
+  var audio = List<u8>()
+  for at in 0..channels[0].size by 2 {
+    for channel in channels { audio.extend(channel[at..at + 2]) }
+  }
+
+  audio
+}

@@ -1,6 +1,6 @@
 import ./cuts { Cut }
 import ./pcm { Encoding }
-import ./recordings { Part, Sound, Video, mono, noise, record }
+import ./recordings { Part, Sound, Video, interleave, mono, noise, record }
 import ./services { FewChannels, saved_before }
 import ./timebase { FrameRate }
 
@@ -122,6 +122,50 @@ test "the pauses are cut and the words aren't, however a voice rises and falls" 
       expect cuts.any(cut => pauses[index].holds(cut))
     }
   }
+}
+
+// What a channel carries while nobody speaks on it. Dither hovers around digital silence.
+table Background | level: Int? {
+  nothing        | none
+  dither         | -83
+  room           | -54
+  hum            | -32
+}
+
+fn Background.play(self, ms: Int) -> List<u8> {
+  if @level is some(level) { noise(level, ms) } else { List.filled(2 * ms, u8(0)) }
+}
+
+type Backgrounds = List<Background> where 2 <= it.size <= 3
+data Speaker { channel: u8, level: VoiceLevel, ms: VoiceMs }
+type Speakers = List<Speaker> where 1 <= it.size <= 4
+type Exchanges = List<(Speakers, PauseMs)> where 1 <= it.size <= 3
+
+test "the pauses are cut and the words aren't, whatever the other channels carry" (
+  backgrounds: Backgrounds,
+  exchanges: Exchanges,
+) {
+  var input = List<u8>(), pauses = List<Span>(), length = 0
+  for (speakers, pause) in exchanges {
+    // Each exchange opens loudly, so that the room is believed.
+    for speaker in [Speaker { channel: 0, level: -6, ms: 400 }].list() + speakers {
+      var channels = backgrounds.map(background => background.play(speaker.ms))
+      channel = Int(speaker.channel) % channels.size
+      level = if backgrounds[channel] is :hum { max(speaker.level, -20) } else { speaker.level }
+      channels[channel] = noise(level, speaker.ms)
+      input.append(interleave(channels))
+      length += speaker.ms
+    }
+
+    input.append(interleave(backgrounds.map(background => background.play(pause))))
+    pauses.push(Span { start: length, end: length + pause })
+    length += pause
+  }
+
+  format = Format { ..mono, channels: backgrounds.size }
+  cuts = tighten(input, Settings { ..plain_settings(length, 0), format }).1.list.cuts
+  expect cuts.all(cut => pauses.any(pause => pause.holds(cut)))
+  expect pauses.all(pause => cuts.any(cut => pause.holds(cut)))
 }
 
 fn Span.holds(self, cut: Cut) -> Bool {
