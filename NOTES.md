@@ -16,9 +16,8 @@
   may be a wrong `--rate` or `--channels`, which puts every cue in the wrong place. Should it have
   an exit code, as audio that's too short does?
 - Going by loudness, some sound still passes for a pause, which breaks rule 5: unmarked soft music,
-  a soft voice that runs for over ten seconds with no gap while the room isn't known, and a voice
-  that's softer than another channel's hum. Should each channel have a room of its own? Should cuts
-  be held back when in doubt, and more slots be missed?
+  and a soft voice that runs for over ten seconds with no gap while the room isn't known. Should
+  cuts be held back when in doubt, and more slots be missed?
 - Some real pauses are left: those in the ten seconds before a mute or a fade-out, those in the
   minute after a fade-in, and many in a room that hovers at -90 dBFS. Is that time needed?
 - Audio that breaks off, even before its first sample, still replaces both outputs, with exit code
@@ -31,6 +30,7 @@
 4. The listed cuts add up exactly to the difference in running time.
 5. Only pauses are cut, and by no more than the slot needs.
 6. If the result is still too long for the slot, I'm told by how much.
+7. Nothing is cut while any channel is more than the margin above its own room.
 
 ## Other rules
 - The excess is rounded up to a frame, so the result may be under the slot by less than a frame. A
@@ -48,7 +48,11 @@
   below it, unless it's digital silence. That spares a soft voice that has passed for the room. It
   also leaves the pauses in the ten seconds before a mute or a fade-out, and puts a pipe's output
   that far behind its input.
-- A frame is quiet only if every channel is.
+- Those two tests go for the loudest channel, and for each channel against its own room, unless it's
+  digitally silent. Something much louder on any one channel is enough for all their rooms.
+- Digital silence on every channel is a mute, and isn't the room. On just some, it's their room, as
+  it would be behind a noise gate. So when a silent channel is opened, its noise isn't a pause for a
+  minute.
 - Cues may overlap, come in any order and run past the end. One that starts at or after the running
   time is refused, as is an unknown kind. The sheet is required, but may be empty. Its lines may end
   in LF, CR LF or CR. A soft line break or a page break inside a line is refused.

@@ -34,8 +34,8 @@ If it says "Couldn't save" instead, try a lower `--min-pause` (0.5 seconds), or 
 (6 dB), which is how far above the room's noise still counts as a pause. `--help` lists every option.
 
 Pauses are found by loudness alone. So mark all music, since a soft passage can pass for the room,
-and lower `--margin` if a voice is barely louder than the room. A voice that's softer than the noise
-on another channel is taken for a pause.
+and lower `--margin` if a voice is barely louder than the room. Each channel has a room of its own,
+so hum on one doesn't hide a voice on another.
 
 | Exit code | Meaning |
 |-|-|
@@ -79,7 +79,7 @@ options' times into samples, the cue sheet, the stream and the verdict each have
 one's result to the next, in `main` and `run`, is only tested. No claim rules out a panic.
 
 Only tested:
-- Telling a pause from speech, and sharing the excess in proportion.
+- Telling a pause from speech, on every channel, and sharing the excess in proportion.
 - That the slot is met: by a long pause just before the closing hymn, and by a sermon whose pauses
   are spread through it and have twice the spare time that's needed. One pass can miss a tighter
   slot, or an easy one if most of the spare time comes early.

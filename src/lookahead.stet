@@ -13,7 +13,7 @@ pub type Lookahead {
   timebase: Timebase,
   margin: Margin,
   first_frame: Size = 0,
-  levels: Deque<F64> = Deque(),  // Of the frames from `first_frame` on.
+  levels: Deque<List<F64>> = Deque(),  // Of each channel, in the frames from `first_frame` on.
 }
 
 pub fn Lookahead.new(format: Format, timebase: Timebase, margin: Margin) -> Lookahead {
@@ -33,7 +33,7 @@ pub fn Lookahead.advance(edit self, following: [u8]) {
   @levels.pop_front()
   for index in @levels.size..@frames() {
     frame = following.slice(@offset_of(index), @offset_of(index + 1)) else break
-    @levels.push_back(@format.level(frame))
+    @levels.push_back(@format.levels(frame))
   }
 }
 
@@ -42,15 +42,23 @@ fn Lookahead.offset_of(self, index: Size) -> Int {
   samples * @format.sample_bytes()
 }
 
-// Whether a whole fifth of a second is coming that's more than the margin below this level. Nothing
-// counts as quieter than digital silence.
-pub fn Lookahead.hears_quieter_than(self, level: F64) -> Bool {
+// Whether some channel has a whole fifth of a second coming that's more than the margin below its
+// level here. Nothing counts as quieter than digital silence.
+pub fn Lookahead.hears_quieter_than(self, levels: [F64]) -> Bool {
+  for channel, level in levels {
+    if @channel_falls_below(channel, level) { return true }
+  }
+
+  false
+}
+
+fn Lookahead.channel_falls_below(self, channel: Size, level: F64) -> Bool {
   if level <= digital_silence { return false }
 
   stretch_frames = frames_in_stretch(@timebase.frame_rate.nominal)
   var run = 0
   for ahead in @levels {
-    run = if ahead + F64(@margin) < level { run + 1 } else { 0 }
+    run = if ahead[channel] + F64(@margin) < level { run + 1 } else { 0 }
     if run == stretch_frames { return true }
   }
 

@@ -19,17 +19,17 @@ test "a gap counts if it's a fifth of a second long, and comes within ten second
     (9880, 900, false),
   ] {
     audio = noise(-30, before) + noise(-54, gap) + noise(-30, 1000)
-    expect looking_at(audio).hears_quieter_than(soft_voice) == counts
+    expect looking_at(audio).hears_quieter_than([soft_voice]) == counts
   }
 }
 
 test "a sound that's within the margin isn't quieter" {
-  expect not looking_at(noise(-34, 5000)).hears_quieter_than(soft_voice)
+  expect not looking_at(noise(-34, 5000)).hears_quieter_than([soft_voice])
 }
 
 test "a gate's silence is quieter than any sound, but not than a converter's dither" {
   lookahead = looking_at(List.filled(2000, u8(0)))
-  expect lookahead.hears_quieter_than(-89.0) and not lookahead.hears_quieter_than(-90.0)
+  expect lookahead.hears_quieter_than([-89.0]) and not lookahead.hears_quieter_than([-90.0])
 }
 
 test "the levels are those of the next frames, given just the audio that's asked for" {
@@ -41,10 +41,10 @@ test "the levels are those of the next frames, given just the audio that's asked
     frame => 2 * (frame * 1000 * video.seconds / video.frames),
   )
   levels =
-    List.filled_by(starts.size - 1, frame => mono.level(audio[starts[frame]..starts[frame + 1]]))
+    List.filled_by(starts.size - 1, frame => mono.levels(audio[starts[frame]..starts[frame + 1]]))
   for frame in 2..starts.size {
     lookahead.advance(audio[starts[frame]..].first_items(lookahead.bytes()))
-    expect lookahead.levels.map(level => level)
+    expect lookahead.levels.map(each => copy each)
       == levels[frame..].first_items(10 * video.rate.nominal)
   }
 }

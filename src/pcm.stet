@@ -30,14 +30,12 @@ pub fn Encoding.put(self, edit audio: List<u8>, value: Int) {
 
 pub fn Format.sample_bytes(self) -> Int { @encoding.bytes * @channels }
 
-// The RMS level of the loudest channel, in decibels below full scale. Channels aren't mixed, since
-// a voice may be on just one of them, or in opposite phase on two.
-pub fn Format.level(self, audio: [u8]) -> F64 {
+// The RMS level of each channel, in decibels below full scale. Channels aren't mixed, since a voice
+// may be on just one of them, or in opposite phase on two.
+pub fn Format.levels(self, audio: [u8]) -> List<F64> {
   require audio.size >= @sample_bytes()
 
-  var loudest = 0.0
-  for channel in 0..@channels { loudest = max(loudest, @power(audio, channel)) }
-  10.0 * (loudest + least_power).log10()
+  List.filled_by(@channels, channel => 10.0 * (@power(audio, channel) + least_power).log10())
 }
 
 // This is the variance, so that a converter's DC offset doesn't count as sound.
@@ -50,8 +48,9 @@ fn Format.power(self, audio: [u8], channel: Int) -> F64 {
     sum_of_squares += value * value
   }
 
+  // Rounding can take the difference just below zero.
   mean = sum / F64(samples)
-  (sum_of_squares / F64(samples) - mean * mean) / F64(@encoding.full_scale()).powi(2)
+  max(sum_of_squares / F64(samples) - mean * mean, 0.0) / F64(@encoding.full_scale()).powi(2)
 }
 
 // Removes `removed` samples, starting at sample `at`. What follows is faded in over the start of

@@ -15,16 +15,21 @@ test "every encoding reads back its whole range" {
   expect encoding.value(encode(encoding, [7, value]), 1) == value
 }
 
-test "the level is that of the loudest channel" {
+test "each channel has its own level, whatever its phase" {
   encoding = each(Encoding.all)
   half = encoding.full_scale() / 2
-  values = each([half, 0, -half, 0], [0, half, 0, -half], [half, -half, -half, half])
-  expect Format { encoding, channels: 2 }.level(encode(encoding, values)).round() == -6.0
+  (values, expected) = each(
+    ([half, 0, -half, 0], [-6.0, -120.0]),
+    ([0, half, 0, -half], [-120.0, -6.0]),
+    ([half, -half, -half, half], [-6.0, -6.0]),
+  )
+  levels = Format { encoding, channels: 2 }.levels(encode(encoding, values))
+  expect levels.map(level => level.round()) == expected
 }
 
 test "a DC offset is silent" {
   mono = Format { encoding: :s16le, channels: 1 }
-  expect mono.level(encode(:s16le, [each(0, 900, -32_768); 100])).round() == -120.0
+  expect mono.levels(encode(:s16le, [each(0, 900, -32_768); 100]))[0].round() == -120.0
 }
 
 test "each channel fades evenly, even from one extreme to the other" {

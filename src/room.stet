@@ -2,6 +2,9 @@
 //
 // The background is the quietest fifth of a second in the last minute. It's only believed once
 // something much louder has been heard beside it, or a held organ note would pass for a pause.
+//
+// Each channel has a background of its own as well, or one channel's hum would hide another's
+// voice. They're all believed at once, since a channel with only hum never has anything louder.
 
 // Levels are in decibels below full scale.
 pub const digital_silence = -90.0
@@ -20,41 +23,72 @@ pub fn frames_in_stretch(frames_per_second: Int) -> Int {
 pub type Room {
   margin: F64,
   stretch_frames: Int,
-  stretch: List<F64> = [],      // The level of each frame in the unfinished stretch.
-  peaks: Deque<F64> = Deque(),  // The loudest frame of each remembered stretch.
-  threshold: F64 = digital_silence,
+  stretch: List<List<F64>> = [],      // The levels of each frame in the unfinished stretch.
+  peaks: Deque<List<F64>> = Deque(),  // Each channel's loudest frame in each remembered stretch.
+  threshold: F64 = digital_silence,   // For whichever channel is loudest.
+  channel_thresholds: List<F64>,
 }
 
-pub fn Room.new(frames_per_second: Int, margin: Margin) -> Room {
-  Room { margin: F64(margin), stretch_frames: frames_in_stretch(frames_per_second) }
+pub fn Room.new(frames_per_second: Int, margin: Margin, channels: Size) -> Room {
+  Room {
+    margin: F64(margin),
+    stretch_frames: frames_in_stretch(frames_per_second),
+    channel_thresholds: List.filled(channels, digital_silence),
+  }
 }
 
-// Learns from the level of the next frame.
-pub fn Room.hear(edit self, level: F64) {
+fn loudest_of(levels: [F64]) -> F64 {
+  levels.max_by(level => level) else panic("a frame has a channel, and a stretch has a frame")
+}
+
+// Learns from each channel's level in the next frame.
+pub fn Room.hear(edit self, levels: [F64]) {
   // A blank leader, before the microphones were opened, says nothing about the room.
-  if @peaks.is_empty() and level <= digital_silence { return }
+  if @peaks.is_empty() and loudest_of(levels) <= digital_silence { return }
 
-  @stretch.push(level)
+  @stretch.push(levels)
   if @stretch.size < @stretch_frames { return }
 
-  @peaks.push_back(@stretch.max_by(each => each) else panic("a stretch has a frame"))
+  peaks = List.filled_by(levels.size, channel => loudest_of(@stretch.map(frame => frame[channel])))
+  @peaks.push_back(peaks)
   @stretch.clear()
   if @peaks.size > remembered_stretches { @peaks.pop_front() }
-  @update_threshold()
+  @update_thresholds()
 }
 
-fn Room.update_threshold(edit self) {
+fn Room.update_thresholds(edit self) {
   var background = F64.infinity(), loudest = -F64.infinity(), was_muted = false
-  for peak in @peaks {
-    if peak <= digital_silence { was_muted = true } else { background = min(background, peak) }
+  var channel_backgrounds = List.filled(@channel_thresholds.size, F64.infinity())
+  for peaks in @peaks {
+    peak = loudest_of(peaks)
     loudest = max(loudest, peak)
+    if peak <= digital_silence {
+      was_muted = true
+      continue
+    }
+
+    // A channel that's silent while another sounds may be gated, so that silence is its background.
+    background = min(background, peak)
+    for channel, edit quietest in channel_backgrounds { quietest = min(quietest, peaks[channel]) }
   }
 
-  // Lowering the threshold is always safe. It isn't raised near a mute, since behind a noise gate
+  // Lowering a threshold is always safe. It isn't raised near a mute, since behind a noise gate
   // the quietest sound is a voice and not the room.
-  threshold = background + @margin
-  may_rise = loudest >= threshold + contrast and not was_muted
-  if threshold < @threshold or may_rise { @threshold = threshold }
+  may_rise = loudest >= background + @margin + contrast and not was_muted
+  adjust(edit @threshold, background + @margin, may_rise)
+  for channel, quietest in channel_backgrounds {
+    adjust(edit @channel_thresholds[channel], quietest + @margin, may_rise)
+  }
 }
 
-pub fn Room.is_quiet(self, level: F64) -> Bool { level <= @threshold }
+fn adjust(edit threshold: F64, wanted: F64, may_rise: Bool) {
+  if wanted < threshold or may_rise { threshold = max(wanted, digital_silence) }
+}
+
+pub fn Room.is_quiet(self, levels: [F64]) -> Bool {
+  for channel, level in levels {
+    if level > @threshold or level > @channel_thresholds[channel] { return false }
+  }
+
+  true
+}

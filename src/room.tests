@@ -1,8 +1,8 @@
 // A room that has heard each level for so many seconds.
 fn room_after(sounds: [(F64, Int)]) -> Room {
-  var room = Room(25, 6)
+  var room = Room(25, 6, 1)
   for (level, seconds) in sounds {
-    for _ in 0..25 * seconds { room.hear(level) }
+    for _ in 0..25 * seconds { room.hear([level]) }
   }
 
   room
@@ -11,49 +11,81 @@ fn room_after(sounds: [(F64, Int)]) -> Room {
 test "quiet is relative to the room" {
   background = each(-80.0, -60.0, -35.0)
   room = room_after([(-15.0, 2), (background, 1)])
-  expect room.is_quiet(background + 6.0)
-  expect not room.is_quiet(background + 7.0)
+  expect room.is_quiet([background + 6.0])
+  expect not room.is_quiet([background + 7.0])
 }
 
 test "a soft voice after a loud one isn't a pause" {
-  expect not room_after([(-10.0, 5), (-65.0, 1), (-50.0, 20)]).is_quiet(-50.0)
+  expect not room_after([(-10.0, 5), (-65.0, 1), (-50.0, 20)]).is_quiet([-50.0])
 }
 
 test "a held note isn't a pause, however long it lasts" {
-  expect not room_after([(-40.0, 200)]).is_quiet(-40.0)
-  expect not room_after([(-20.0, 5), (-60.0, 1), (-40.0, 200)]).is_quiet(-40.0)
+  expect not room_after([(-40.0, 200)]).is_quiet([-40.0])
+  expect not room_after([(-20.0, 5), (-60.0, 1), (-40.0, 200)]).is_quiet([-40.0])
 }
 
 test "a pause stays quiet, however long it lasts" {
-  expect room_after([(-20.0, 5), (-60.0, 200)]).is_quiet(-60.0)
+  expect room_after([(-20.0, 5), (-60.0, 200)]).is_quiet([-60.0])
 }
 
 test "a fan that starts becomes background after a minute" {
-  expect not room_after([(-65.0, 1), (-20.0, 30), (-50.0, 1)]).is_quiet(-50.0)
-  expect room_after([(-65.0, 1), (-20.0, 60), (-50.0, 1)]).is_quiet(-50.0)
+  expect not room_after([(-65.0, 1), (-20.0, 30), (-50.0, 1)]).is_quiet([-50.0])
+  expect room_after([(-65.0, 1), (-20.0, 60), (-50.0, 1)]).is_quiet([-50.0])
 }
 
 test "a fan that stops is forgotten at once" {
-  expect not room_after([(-20.0, 5), (-50.0, 5), (-65.0, 1)]).is_quiet(-50.0)
+  expect not room_after([(-20.0, 5), (-50.0, 5), (-65.0, 1)]).is_quiet([-50.0])
 }
 
 test "a dropout of one frame doesn't hide the room" {
   var room = room_after([(-20.0, 5), (-60.0, 1)])
-  for level in [-120.0, -60.0, -60.0, -60.0, -60.0] { room.hear(level) }
-  expect room.is_quiet(-60.0)
+  for level in [-120.0, -60.0, -60.0, -60.0, -60.0] { room.hear([level]) }
+  expect room.is_quiet([-60.0])
 }
 
 test "a blank leader is quiet, and doesn't hide the room" {
-  expect room_after([]).is_quiet(-120.0)
-  expect room_after([(-120.0, 3), (-20.0, 2), (-60.0, 1)]).is_quiet(-60.0)
+  expect room_after([]).is_quiet([-120.0])
+  expect room_after([(-120.0, 3), (-20.0, 2), (-60.0, 1)]).is_quiet([-60.0])
 }
 
 test "a mute at the desk doesn't hide the room" {
-  expect room_after([(-20.0, 5), (-60.0, 1), (-120.0, each(1, 100))]).is_quiet(-60.0)
+  expect room_after([(-20.0, 5), (-60.0, 1), (-120.0, each(1, 100))]).is_quiet([-60.0])
 }
 
 test "behind a noise gate, a soft voice isn't taken for the room" {
-  expect not room_after([(-15.0, 5), (-120.0, 1), (-45.0, 5), (-120.0, 1)]).is_quiet(-45.0)
+  expect not room_after([(-15.0, 5), (-120.0, 1), (-45.0, 5), (-120.0, 1)]).is_quiet([-45.0])
+}
+
+// The left channel has each level for so many seconds, while the right hums at -38 dB.
+fn beside_hum(sounds: [(F64, Int)]) -> Room {
+  var room = Room(25, 6, 2)
+  for (level, seconds) in sounds {
+    for _ in 0..25 * seconds { room.hear([level, -38.0]) }
+  }
+
+  room
+}
+
+test "each channel is judged against its own room" {
+  room = beside_hum([(-15.0, 2), (-60.0, 1)])
+  expect room.is_quiet([-54.0, -32.0]) and room.is_quiet([-120.0, -120.0])
+  expect not room.is_quiet([-53.0, -38.0]) and not room.is_quiet([-60.0, -31.0])
+}
+
+test "hum doesn't hide a held note, or a soft voice behind a gate" {
+  expect not beside_hum([(-15.0, 5), (-60.0, 1), (-40.0, 200)]).is_quiet([-40.0, -38.0])
+  expect not beside_hum([(-15.0, 5), (-120.0, 1), (-40.0, 30)]).is_quiet([-40.0, -38.0])
+}
+
+test "a channel that hovers around digital silence is quiet on both sides of it" {
+  room = beside_hum([(-15.0, 2), (-91.0, 1), (-89.0, 1)])
+  expect room.is_quiet([each(-91.0, -89.0), -38.0])
+}
+
+test "a mute at the desk doesn't hide either channel's room" {
+  var room = beside_hum([(-15.0, 2), (-60.0, 1)])
+  for _ in 0..25 * each(1, 100) { room.hear([-120.0, -120.0]) }
+  expect room.is_quiet([-60.0, -38.0]) and not room.is_quiet([-40.0, -38.0])
 }
 
 type Decibels = Int where -120 <= it <= 0
@@ -63,12 +95,12 @@ test "only digital silence is quiet within 12 dB of the loudest sound so far" (
   sounds: List<(Decibels, Frames)>,
   margin: Margin,
 ) {
-  var room = Room(5, margin), loudest = -120
+  var room = Room(5, margin, 1), loudest = -120
   for (level, frames) in sounds {
     loudest = max(loudest, level)
     for _ in 0..frames {
-      room.hear(F64(level))
-      expect not room.is_quiet(F64(max(loudest - 11, -89)))
+      room.hear([F64(level)])
+      expect not room.is_quiet([F64(max(loudest - 11, -89))])
     }
   }
 }

@@ -98,7 +98,7 @@ pub fn Tightener.new(settings: Settings, take protection: Protection) -> Tighten
   Tightener {
     settings,
     protection,
-    room: Room(timebase.frame_rate.nominal, settings.margin),
+    room: Room(timebase.frame_rate.nominal, settings.margin, settings.format.channels),
     lookahead: Lookahead(settings.format, timebase, settings.margin),
     pacer: Pacer(timebase.frame_rate.nominal, timebase.frames_covering(unprotected)),
     list: CutList(timebase, settings.min_pause),
@@ -117,8 +117,8 @@ pub fn Tightener.next_frame_bytes(self) -> Int {
 
 pub fn Tightener.lookahead_bytes(self) -> Size { @lookahead.bytes() }
 
-fn Tightener.is_quiet(self, level: F64) -> Bool {
-  @room.is_quiet(level) and not @lookahead.hears_quieter_than(level)
+fn Tightener.is_quiet(self, levels: [F64]) -> Bool {
+  @room.is_quiet(levels) and not @lookahead.hears_quieter_than(levels)
 }
 
 // Takes the next frame, and returns the audio that's now ready to be written. `following` is only
@@ -138,10 +138,10 @@ pub fn Tightener.push(edit self, frame: [u8], following: [u8]) -> List<u8> {
   // A frame goes into a pause only if it's unprotected, and quiet both for the room and for what
   // follows. Any other comes straight back too.
   claim {
-    frame_level = @settings.format.level(frame)
+    frame_levels = @settings.format.levels(frame)
     is_quiet = not @protection.touches((old self).next_frame())
-      and @room.is_quiet(frame_level)
-      and not @lookahead.hears_quieter_than(frame_level)
+      and @room.is_quiet(frame_levels)
+      and not @lookahead.hears_quieter_than(frame_levels)
     @history.was_quiet == old @history.was_quiet + [is_quiet]
       and (is_quiet or result.ends_with(frame))
   }
@@ -149,10 +149,10 @@ pub fn Tightener.push(edit self, frame: [u8], following: [u8]) -> List<u8> {
   @lookahead.advance(following)
   if @protection.touches(@next_frame()) { return @pass_through(frame) }
 
-  level = @settings.format.level(frame)
-  @room.hear(level)
+  levels = @settings.format.levels(frame)
+  @room.hear(levels)
   @pacer.count_frame()
-  if not @is_quiet(level) { return @pass_through(frame) }
+  if not @is_quiet(levels) { return @pass_through(frame) }
 
   @pause.frames += 1
   @pause_audio.extend(frame)
