@@ -49,6 +49,36 @@ test "writes both files and exits with 1 if the slot can't be met" with scenario
   })
 }
 
+// Loud sound and digital silence by turns, each for so many milliseconds.
+fn by_turns(lengths: [Int]) -> Text {
+  var audio = ""
+  for index, ms in lengths {
+    audio.add((if index % 2 == 0 { "zz  " } else { "...." }).repeat(ms / 2))
+  }
+
+  audio
+}
+
+test "a file meets its slot from one early gap" with scenarios {
+  with_service(() => {
+    write_file("cues.txt", "")
+    write_file("in.raw", by_turns([1000, 2400, 20_600]))
+    ran = tighten("in.raw --running-time 24 --slot 22 --min-pause 0.4")
+    expect ran.exit_code == 0 and ran.stderr.ends_with("The result fits the slot.\n")
+    expect read_file("out.raw") == by_turns([1000, 400, 20_600])
+  })
+}
+
+test "a file's pause with three times the spare time gives three times as much" with scenarios {
+  with_service(() => {
+    write_file("cues.txt", "1.000000\t0:03.00\tprayer Psalm 23 1 4\n")
+    write_file("in.raw", by_turns([1000, 2000, 1000, 800, 1000, 1600, 600]))
+    ran = tighten("in.raw --running-time 8 --slot 7.2 --min-pause 0.4")
+    expect ran.exit_code == 0 and ran.stderr.contains("20 frames in 2 cuts")
+    expect read_file("out.raw") == by_turns([1000, 2000, 1000, 600, 1000, 1000, 600])
+  })
+}
+
 test "listens far enough ahead to spare nine seconds of soft words" with scenarios {
   words = noise(-12, 1000) + noise(-34, 9000)
   with_service(() => {
