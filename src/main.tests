@@ -1,5 +1,6 @@
 // These tests run the real main on a simulated machine.
 import server/scenarios { CommandResult, read_file, read_file_bytes, run_command, write_file }
+import ./cuts { Cut }
 import ./recordings { Part, Video, noise, record }
 import ./services { Plan, Service, Studio }
 
@@ -220,22 +221,28 @@ test "whatever fails, no file is left half written, and success means both are t
   })
 }
 
-// Runs a drawn service through the command, checks every rule, and returns the samples saved.
-fn broadcast(drawn: Service, plan: Plan) -> Int {
-  var saved = 0
+// Runs a drawn service through the command, checks every rule, and returns the cuts.
+fn broadcast(drawn: Service, plan: Plan) -> List<Cut> {
+  var cuts = List<Cut>()
   scenarios.run(main, autostart: false, () => {
     write_file("cues.txt", drawn.cue_sheet())
-    ran = tighten(drawn.options(plan), drawn.audio())
+    ran = match plan.source {
+      :stream => tighten(drawn.options(plan), drawn.audio())
+      :file => {
+        write_file("in.raw", drawn.audio())
+        tighten("in.raw {drawn.options(plan)}")
+      }
+    }
+
     output = read_file_bytes("out.raw") else panic("no audio: {ran.stderr}")
     cuts = drawn.read_cuts(read_file("cuts.csv") else panic("no cut list"))
     drawn.check_cuts(plan, cuts)
     drawn.check_pauses(plan, output, cuts)
     drawn.check_edit(output, cuts)
     drawn.check_report(plan, output, ran.stderr, ran.exit_code)
-    saved = cuts.sum(cut => cut.samples)
   })
 
-  saved
+  cuts
 }
 
 // How many milliseconds the stated running time is above the real one.
@@ -263,9 +270,35 @@ test "any service keeps the rules, whatever its stated running time" (
   })
 }
 
+// The excess, as a percentage of all that the pauses can spare.
+type Demand = Int where 0 <= it <= 120
+
+test "a file's pauses share the excess in proportion, or else give all that they can" (
+  studio: Studio,
+  parts: Parts,
+  demand: Demand,
+  min_pause: u8,
+) with scenarios {
+  // It ends with long speech, in which a forecast would hope for more pauses.
+  var drawn = Service(studio, parts)
+  drawn.play(:speech, 12_000)
+
+  // A stream with no slot at all shows where the pauses are, and what each can spare.
+  no_slot = Plan {
+    running_time: drawn.length(),
+    slot: 0,
+    min_pause: drawn.samples_in(4 * Int(min_pause)),
+  }
+
+  spares = broadcast(drawn, no_slot)
+  excess = spares.sum(cut => cut.samples) * demand / 100
+  plan = Plan { ..no_slot, source: :file, slot: drawn.length() - excess }
+  drawn.check_shares(plan, spares, broadcast(drawn, plan))
+}
+
 fn expect_to_fit(drawn: Service, running_time: Int, excess: Int) {
   plan = Plan { running_time, slot: drawn.length() - excess, min_pause: drawn.samples_in(500) }
-  expect broadcast(drawn, plan) >= excess
+  expect broadcast(drawn, plan).sum(cut => cut.samples) >= excess
 }
 
 // Eight seconds can spare this many milliseconds, even at one frame a second.

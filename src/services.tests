@@ -25,7 +25,8 @@ pub data Studio {
 // Positions and lengths are in samples.
 pub data Stretch { sound: Sound, start: Int, end: Int, is_protected: Bool }
 pub data Service { studio: Studio, stretches: List<Stretch> }
-pub data Plan { running_time: Int, slot: Int, min_pause: Int }
+pub type Source = stream | file
+pub data Plan { running_time: Int, slot: Int, min_pause: Int, source: Source = :stream }
 
 // It opens with speech and a pause, so that the room is learned.
 pub fn Service.new(studio: Studio, parts: [Part] = []) -> Service {
@@ -120,6 +121,25 @@ pub fn Service.check_cuts(self, plan: Plan, cuts: [Cut]) {
 
   longest = max(plan.running_time, @length())
   expect frames == 0 or longest - (frames - 1) * per_frame / per_sample > plan.slot
+}
+
+// `spares` are the longest cuts that the pauses could take. Together the pauses give the excess, or
+// all that they can, and each gives its share of that, rounded down or up.
+pub fn Service.check_shares(self, plan: Plan, spares: [Cut], cuts: [Cut]) {
+  (per_frame, per_sample) = @frame_fraction()
+  total = spares.sum(spare => spare.frames)
+  wanted = min((max(@length() - plan.slot, 0) * per_sample).ceil_div(per_frame), total)
+  expect cuts.sum(cut => cut.frames) == wanted
+
+  var placed = 0
+  for spare in spares {
+    inside = cuts.filter(cut => 0 <= cut.first_frame - spare.first_frame < spare.frames)
+    given = inside.sum(cut => cut.frames)
+    expect wanted * spare.frames / total <= given <= (wanted * spare.frames).ceil_div(total)
+    placed += inside.size
+  }
+
+  expect placed == cuts.size
 }
 
 // Each cut and its fade fall between things that mustn't be touched, and leave the minimum there.
