@@ -4,10 +4,6 @@
 - At 29.97 frames a second, a frame isn't a whole number of samples, so "whole frames" and "exactly"
   can't both be literal. Here the listed samples add up exactly, and the listed frames agree with
   them to within one sample, however many cuts there are. Is that exact enough?
-- "Streaming" is taken to mean one pass. So a slot that needs nearly all of the spare time, or a
-  service whose pauses dry up late, can be missed where a second pass would have met it. With one
-  early gap of 30 s and then a brisk sermon, only 4 s of a needed 10 s are saved. Should a file be
-  read twice?
 - One pass also has to trust the stated running time until the audio ends. If that's too long,
   earlier pauses have already given more than the slot needed, which breaks rule 5. If it's too
   short, only a pause after that time can make up the difference. Should a file's own size be used
@@ -31,12 +27,18 @@
 5. Only pauses are cut, and by no more than the slot needs.
 6. If the result is still too long for the slot, I'm told by how much.
 7. Nothing is cut while any channel is more than the margin above its own room.
+8. A file meets its slot whenever its pauses can spare enough.
 
 ## Other rules
+- A *file* is a regular file that's named as the audio. Anything else is a *stream*, even standard
+  input that's redirected from a file. Both have the same pauses.
+- Each of a file's pauses gives its share of the excess, in proportion to the frames it can spare,
+  rounded down or up. If that's not enough, each gives all it can. A file is refused if its length
+  or its spare time changes between the two readings.
 - The excess is rounded up to a frame, so the result may be under the slot by less than a frame. A
   recording that already fits, as does its stated running time, is unchanged. None is ever padded.
-- The cuts aim to be done before the last eighth of the unprotected time, or its last ten seconds
-  if that's more. So early pauses give somewhat more than late ones.
+- A stream's cuts aim to be done before the last eighth of the unprotected time, or its last ten
+  seconds if that's more. So early pauses give somewhat more than late ones.
 - Audio that outlasts the running time adds to the excess. A pause that ends the recording gives up
   what the real length needs, as far as it can. The summary uses the real length.
 - A cut is in the middle of its pause, and is joined by a 10 ms linear crossfade inside the pause.

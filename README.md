@@ -1,8 +1,8 @@
 # tighten
 
 Shortens the pauses in a church service's audio to meet a broadcast slot. It leaves prayers, hymns
-and intentional silence alone, and lists the matching cuts for the picture. It works in one pass, so
-it can sit in a pipe, and an hour of stereo takes about four seconds.
+and intentional silence alone, and lists the matching cuts for the picture. It reads a file twice, or
+a stream once, and each reading of an hour of stereo takes about four seconds.
 
 ## Running it
 
@@ -18,8 +18,8 @@ passage to protect. Times count from the start of the recording, and the kind is
 
 To fit a 61-minute recording into 58:30:
 
-    tmp/tighten --running-time 1:01:00 --slot 58:30 --fps 29.97 \
-      --cues cues.txt --cuts cuts.csv < service.raw > broadcast.raw
+    tmp/tighten service.raw --running-time 1:01:00 --slot 58:30 --fps 29.97 \
+      --cues cues.txt --cuts cuts.csv --out broadcast.raw
 
 The audio is raw samples with no header: 48 kHz, stereo and 16 bits, unless `--rate`, `--channels`
 or `--format` says otherwise. A summary goes to standard error:
@@ -44,6 +44,14 @@ so hum on one doesn't hide a voice on another.
 | 2 | An option, the cue sheet or the audio couldn't be used. |
 | 3 | An output couldn't be written. |
 | 4 | Both outputs were written, but the audio ended a second or more early, or inside a sample. |
+
+## A file or a stream
+
+Name the recording if you can, as above. Anything but a regular file is a stream, and so is standard
+input, even after `< service.raw`. A stream is read once, so it can sit in a pipe, but it gives up
+this:
+- It has to guess at the pauses to come. So it can miss a slot that the file would meet, and its
+  early pauses give more than their share.
 
 ## The cut list
 

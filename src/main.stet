@@ -193,16 +193,48 @@ fn stream(
   outcome
 }
 
+// Runs a file through as a stream to count its pauses, and then again to share the excess among
+// them.
+fn read_twice(
+  edit input: io.Reader,
+  settings: Settings,
+  protection: Protection,
+  write: fn([u8]) fails io.Error,
+) -> Outcome {
+  require input.position() == 0, input.end == system.no_limit
+
+  first = stream(edit input, settings, protection, _ => {})
+  _ = input.seek(0) catch e { fail Failure.bad_input("{e}") }
+  counted = Settings { ..settings, total_spare: first.spare_frames }
+  outcome = stream(edit input, counted, protection, write)
+  if outcome.spare_frames != first.spare_frames or outcome.input_samples != first.input_samples {
+    fail Failure.bad_input("the audio changed while it was being read")
+  }
+
+  outcome
+}
+
+// The size of a regular file that's named as the audio. Anything else is a stream.
+fn file_size(path: Path?, input: io.Reader) -> Size? {
+  if path is none { none } else { input.size() }
+}
+
 fn run(options: Options, settings: Settings) -> Outcome {
   check_files(options) catch io.Error(e) { fail Failure.bad_input("{e}") }
   protection = read_cue_sheet(options.cues.path(), options.running_time, settings.timebase)
   var input = open_audio(options.input?.path()) catch io.Error(e) { fail Failure.bad_input("{e}") }
+  is_file = file_size(options.input?.path(), input) is not none
   var finished: Outcome? = none
 
   // The cut list is opened first, so that a bad name is found before the stream is used up.
   io.save_or_print(options.cuts.path(), write_cuts => {
     io.save_or_print(options.out?.path(), write_audio => {
-      outcome = stream(edit input, settings, protection, write_audio)
+      outcome = if is_file {
+        read_twice(edit input, settings, protection, write_audio)
+      } else {
+        stream(edit input, settings, protection, write_audio)
+      }
+
       write_cuts(report.cut_list_csv(outcome.list))
       finished = outcome
     })

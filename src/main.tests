@@ -1,4 +1,5 @@
 // These tests run the real main on a simulated machine.
+import sim
 import server/scenarios { CommandResult, read_file, read_file_bytes, run_command, write_file }
 import ./cuts { Cut }
 import ./recordings { Part, Video, noise, record }
@@ -78,6 +79,32 @@ test "a file's pause with three times the spare time gives three times as much" 
     expect ran.exit_code == 0 and ran.stderr.contains("20 frames in 2 cuts")
     expect read_file("out.raw") == by_turns([1000, 2000, 1000, 600, 1000, 1000, 600])
   })
+}
+
+test "a file that loses its pause between the two readings is refused" with scenarios {
+  var refusals = 0
+  for operation in 1..=40 {
+    with_service(() => {
+      write_file("out.raw", "the last run's audio")
+      (ran, _) = sim.pause_at_file_operation(
+        operation,
+        1m,
+        () => tighten("in.raw"),
+        _ => write_file("in.raw", by_turns([7000])),
+      )
+
+      if ran == refused("the audio changed while it was being read") {
+        refusals += 1
+        expect read_file("out.raw") == "the last run's audio"
+      } else {
+        // Both readings saw the same pause, or else neither saw one.
+        expect (ran.exit_code, read_file_bytes("out.raw")?.size) is (0, some(12_000))
+          | (1, some(14_000))
+      }
+    })
+  }
+
+  expect refusals > 0
 }
 
 test "listens far enough ahead to spare nine seconds of soft words" with scenarios {

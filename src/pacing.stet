@@ -1,7 +1,10 @@
-// Decides how much each pause gives up, without having heard the pauses that are still to come.
+// Decides how much each pause gives up.
 //
-// Each pause takes its proportion of the remaining excess: its own spare time, over that plus a
-// forecast of the spare time ahead. So if the forecast was too high, later pauses give up more.
+// A file has been read once already, so each pause gives its exact share of the excess.
+//
+// In a stream, each pause takes its proportion of the remaining excess: its own spare time, over
+// that plus a forecast of the spare time ahead. So if the forecast was too high, later pauses give
+// more.
 
 // The forecast starts as if a brisk minute had been heard, so that one early pause can't swing it.
 const assumed_seconds = 60
@@ -47,4 +50,26 @@ fn Pacer.spare_ahead(self) -> Size {
   frames_ahead = max(@forecast_frames - @heard, 0)
   spare = @spare_heard + assumed_spare_seconds * @frames_per_second
   frames_ahead * spare / (@heard + assumed_seconds * @frames_per_second)
+}
+
+// A file's excess, and all that its pauses can spare, in frames.
+pub data Shares { excess: Size, total_spare: Size }
+
+// What the first pauses give between them, if this is what they can spare.
+pub fn Shares.due_from(self, spare: Size) -> Size {
+  wanted = min(@excess, @total_spare)
+  if spare >= @total_spare { wanted } else { wanted * spare / @total_spare }
+}
+
+// Returns how many frames to cut from a pause, after pauses that could spare `earlier` in all.
+pub fn Shares.allot(self, spare: Size, earlier: Size) -> Size {
+  claim result <= spare
+
+  // It's less than a frame from the pause's exact share.
+  claim if spare > 0 and earlier + spare <= @total_spare {
+    (result * @total_spare - min(@excess, @total_spare) * spare).abs() < @total_spare
+  }
+
+  // Rounding the running total, and not each share, makes the shares add up.
+  @due_from(earlier + spare) - @due_from(earlier)
 }

@@ -2,7 +2,7 @@
 import ./cues { Protection, Span }
 import ./cuts { CutList, Pause, are_over_by }
 import ./lookahead { Lookahead }
-import ./pacing { Pacer }
+import ./pacing { Pacer, Shares }
 import ./pcm { Format }
 import ./room { Margin, Room }
 import ./rules { History, avoids_passages, cuts_no_more_than_needed, cuts_only_pauses, is_edit }
@@ -21,6 +21,7 @@ pub data Settings {
   slot: Size,
   min_pause: Size,
   margin: Margin,
+  total_spare: Size? = none,  // The frames that all the pauses can spare, if they've been counted.
 }
 
 pub type Tightener {
@@ -29,6 +30,8 @@ pub type Tightener {
   room: Room,
   lookahead: Lookahead,
   pacer: Pacer,
+  shares: Shares?,         // These take the pacer's place, if the pauses have been counted.
+  spare_frames: Size = 0,  // What the pauses that have ended could spare.
   list: CutList,
   pause: Pause = Pause { first_frame: 0, frames: 0 },  // It ends where the next frame starts.
   pause_audio: List<u8> = [],
@@ -51,6 +54,15 @@ pub type Tightener {
   claim @history.is_pause(@pause) and cuts_only_pauses(@list, @history)
   claim cuts_no_more_than_needed(@list, max(@settings.running_time, @heard()), @settings.slot)
 
+  // If the pauses have been counted, those that have ended have given their share.
+  claim (@shares is none) == (@settings.total_spare is none)
+  claim if @shares is some(shares) {
+    @settings.total_spare == shares.total_spare
+      and shares.excess
+        == @list.timebase.frames_covering(max(@settings.running_time - @settings.slot, 0))
+      and @list.frames == shares.due_from(@spare_frames)
+  }
+
   // What has been returned is all that came before the pause, without the listed cuts.
   claim @history.input.size == @bytes_in(@pause.start(@list.timebase))
   claim is_edit(@list, @settings.format.sample_bytes(), @history.input, @history.output)
@@ -67,11 +79,12 @@ spec fn Tightener.bytes_in(self, samples: Int) -> Int { samples * @settings.form
 // The bytes that are held back, or that the cut list accounts for.
 spec fn Tightener.withheld(self) -> Int { @pause_audio.size + @bytes_in(@list.samples) }
 
-// How a run ended. `stray_bytes` are those of an unfinished last sample, which is dropped.
+// How a run ended.
 pub data Outcome {
   list: CutList,
   input_samples: Size,
-  stray_bytes: Size,
+  stray_bytes: Size,   // Those of an unfinished last sample, which is dropped.
+  spare_frames: Size,  // What all the pauses could spare.
   history: ProofOnly<History> = proof_only(History {}),
 }
 
@@ -95,12 +108,14 @@ pub fn Tightener.new(settings: Settings, take protection: Protection) -> Tighten
 
   timebase = settings.timebase
   unprotected = protection.unprotected_samples(Span { start: 0, end: settings.running_time })
+  excess = timebase.frames_covering(max(settings.running_time - settings.slot, 0))
   Tightener {
     settings,
     protection,
     room: Room(timebase.frame_rate.nominal, settings.margin, settings.format.channels),
     lookahead: Lookahead(settings.format, timebase, settings.margin),
     pacer: Pacer(timebase.frame_rate.nominal, timebase.frames_covering(unprotected)),
+    shares: settings.total_spare.map(total_spare => Shares { excess, total_spare }),
     list: CutList(timebase, settings.min_pause),
   }
 }
@@ -181,9 +196,15 @@ fn Tightener.end_pause(edit self) -> List<u8> {
   claim @pause.frames == 0 and @pause.first_frame == old @pause.first_frame + old @pause.frames
   claim @history == (old @history).after(old @pause_audio, result)
 
-  // The excess grows if the recording outlasts its running time.
-  excess = @excess_frames(max(@settings.running_time, @next_frame().start))
-  frames = @pacer.allot(@list.spare_frames(@pause), excess)
+  spare = @list.spare_frames(@pause)
+  frames = if @shares is some(shares) {
+    shares.allot(spare, @spare_frames)
+  } else {
+    // The excess grows if the recording outlasts its running time.
+    @pacer.allot(spare, @excess_frames(max(@settings.running_time, @next_frame().start)))
+  }
+
+  @spare_frames += spare
   audio = shorten(edit @list, @pause, frames, @settings.format, @pause_audio, @history)
   @history = proof_only(@history.after(@pause_audio, audio))
   @pause = Pause { first_frame: @pause.first_frame + @pause.frames, frames: 0 }
@@ -260,6 +281,7 @@ pub fn Tightener.finish(take self, rest: [u8]) -> (List<u8>, Outcome) {
   stray_bytes = rest.size % width
 
   // The real length is known now, and there's no later pause to share the excess with.
+  spare_frames = @spare_frames + @list.spare_frames(@pause)
   frames = min(@list.spare_frames(@pause), @excess_frames(input_samples))
   var audio = shorten(edit @list, @pause, frames, @settings.format, @pause_audio, @history)
   tail = rest[..rest.size - stray_bytes]
@@ -267,5 +289,5 @@ pub fn Tightener.finish(take self, rest: [u8]) -> (List<u8>, Outcome) {
   proof rules.keeping(@list, width, before_tail, tail)
   audio.extend(tail)
   history: ProofOnly<History> = proof_only(before_tail.after(tail, tail))
-  (audio, Outcome { list: @list, input_samples, stray_bytes, history })
+  (audio, Outcome { list: @list, input_samples, stray_bytes, spare_frames, history })
 }
