@@ -81,6 +81,16 @@ test "a file's pause with three times the spare time gives three times as much" 
   })
 }
 
+test "a file that fits is unchanged, though its running time was overstated" with scenarios {
+  with_service(() => {
+    write_file("cues.txt", "")
+    write_file("in.raw", by_turns([1000, 2000, 1000, 2000, 1000]))
+    ran = tighten("in.raw --running-time 7.9 --slot 7 --min-pause 0.4")
+    expect ran.exit_code == 0 and ran.stderr.contains("0 frames in 0 cuts")
+    expect read_file("out.raw") == read_file("in.raw")
+  })
+}
+
 test "a file that loses its pause between the two readings is refused" with scenarios {
   var refusals = 0
   for operation in 1..=40 {
