@@ -8,6 +8,7 @@ import ./elapsed { Elapsed, micros_per_second }
 import ./pcm
 import ./report
 import ./room { Margin }
+import ./rules { cuts_no_more_than_needed }
 import ./tightener { Outcome, Settings, Tightener }
 import ./timebase { FrameRate, SampleRate, Timebase }
 
@@ -152,6 +153,13 @@ fn confirm_sent(sent: ProofOnly<List<u8>>, outcome: Outcome) {
   proved require sent == outcome.history.output
 }
 
+// The filter got the whole recording in order, but for an unfinished last sample.
+spec fn took_all_of(contents: [u8], outcome: Outcome, settings: Settings) -> Bool {
+  outcome.history.input.is_prefix_of(contents)
+    and contents.size == outcome.history.input.size + outcome.stray_bytes
+    and outcome.stray_bytes < settings.format.sample_bytes()
+}
+
 fn stream(
   edit input: io.Reader,
   settings: Settings,
@@ -160,14 +168,8 @@ fn stream(
 ) -> Outcome {
   require input.position() == 0, input.end == system.no_limit
   claim if succeeds { result.keeps_the_rules(settings, protection) }
-
-  // The filter gets the whole recording in order, but for an unfinished last sample.
   claim every contents: List<u8> {
-    if succeeds and io.holds(input.name, contents) {
-      result.history.input.is_prefix_of(contents)
-        and contents.size == result.history.input.size + result.stray_bytes
-        and result.stray_bytes < settings.format.sample_bytes()
-    }
+    if succeeds and io.holds(input.name, contents) { took_all_of(contents, result, settings) }
   }
 
   spec name = input.name
@@ -202,6 +204,18 @@ fn read_twice(
   write: fn([u8]) fails io.Error,
 ) -> Outcome {
   require input.position() == 0, input.end == system.no_limit
+  claim if succeeds { result.keeps_the_rules(settings, protection) }
+  claim every contents: List<u8> {
+    if succeeds and io.holds(input.name, contents) { took_all_of(contents, result, settings) }
+  }
+
+  // Whatever running time was stated, the slot is met or else every pause has given all it can, and
+  // no frame goes that the real length doesn't need.
+  claim if succeeds {
+    (result.input_samples - result.list.samples <= settings.slot
+        or result.list.frames == result.spare_frames)
+      and cuts_no_more_than_needed(result.list, result.input_samples, settings.slot)
+  }
 
   first = stream(edit input, settings, protection, _ => {})
   _ = input.seek(0) catch e { fail Failure.bad_input("{e}") }

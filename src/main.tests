@@ -309,11 +309,13 @@ test "any service keeps the rules, whatever its stated running time" (
 
 // The excess, as a percentage of all that the pauses can spare.
 type Demand = Int where 0 <= it <= 120
+type SlightMisstatement = Int where -999 <= it <= 999
 
 test "a file's pauses share the excess in proportion, or else give all that they can" (
   studio: Studio,
   parts: Parts,
   demand: Demand,
+  error: SlightMisstatement,
   min_pause: u8,
 ) with scenarios {
   // It ends with long speech, in which a forecast would hope for more pauses.
@@ -329,7 +331,13 @@ test "a file's pauses share the excess in proportion, or else give all that they
 
   spares = broadcast(drawn, no_slot)
   excess = spares.sum(cut => cut.samples) * demand / 100
-  plan = Plan { ..no_slot, source: :file, slot: drawn.length() - excess }
+  plan = Plan {
+    ..no_slot,
+    source: :file,
+    running_time: stated_length(drawn, error),
+    slot: drawn.length() - excess,
+  }
+
   drawn.check_shares(plan, spares, broadcast(drawn, plan))
 }
 

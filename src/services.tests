@@ -119,7 +119,7 @@ pub fn Service.check_cuts(self, plan: Plan, cuts: [Cut]) {
     last_end = cut.first_sample + cut.samples
   }
 
-  longest = max(plan.running_time, @length())
+  longest = if plan.source is :file { @length() } else { max(plan.running_time, @length()) }
   expect frames == 0 or longest - (frames - 1) * per_frame / per_sample > plan.slot
 }
 
