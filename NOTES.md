@@ -4,10 +4,6 @@
 - At 29.97 frames a second, a frame isn't a whole number of samples, so "whole frames" and "exactly"
   can't both be literal. Here the listed samples add up exactly, and the listed frames agree with
   them to within one sample, however many cuts there are. Is that exact enough?
-- One pass also has to trust the stated running time until the audio ends. If that's too long,
-  earlier pauses have already given more than the slot needed, which breaks rule 5. If it's too
-  short, only a pause after that time can make up the difference. Should a file's own size be used
-  in its place?
 - Audio that's much longer than the running time is only pointed out in the summary. But the cause
   may be a wrong `--rate` or `--channels`, which puts every cue in the wrong place. Should it have
   an exit code, as audio that's too short does?
@@ -24,7 +20,8 @@
 2. No pause is cut below the minimum length.
 3. Every cut is a whole number of video frames, so the picture stays in step with the sound.
 4. The listed cuts add up exactly to the difference in running time.
-5. Only pauses are cut, and by no more than the slot needs.
+5. Only pauses are cut, and by no more than the slot needs. A file goes by its real length. A stream
+   has to trust the stated running time until it ends.
 6. If the result is still too long for the slot, I'm told by how much.
 7. Nothing is cut while any channel is more than the margin above its own room.
 8. A file meets its slot whenever its pauses can spare enough.
@@ -36,10 +33,11 @@
   rounded down or up. If that's not enough, each gives all it can. A file is refused if its length
   or its spare time changes between the two readings.
 - The excess is rounded up to a frame, so the result may be under the slot by less than a frame. A
-  recording that already fits, as does its stated running time, is unchanged. None is ever padded.
+  file that already fits is unchanged, and so is a stream if its stated running time fits too.
+  Neither is ever padded.
 - A stream's cuts aim to be done before the last eighth of the unprotected time, or its last ten
   seconds if that's more. So early pauses give somewhat more than late ones.
-- Audio that outlasts the running time adds to the excess. A pause that ends the recording gives up
+- A stream that outlasts the running time adds to the excess. A pause that ends it gives up
   what the real length needs, as far as it can. The summary uses the real length.
 - A cut is in the middle of its pause, and is joined by a 10 ms linear crossfade inside the pause.
   At least two frames of a pause stay, whatever the minimum is.

@@ -52,6 +52,8 @@ input, even after `< service.raw`. A stream is read once, so it can sit in a pip
 this:
 - It has to guess at the pauses to come. So it can miss a slot that the file would meet, and its
   early pauses give more than their share.
+- It has to trust `--running-time`. If that's too long, more is cut than the slot needs, and if it's
+  too short, the slot may be missed.
 
 ## The cut list
 

@@ -195,8 +195,7 @@ fn stream(
   outcome
 }
 
-// Runs a file through as a stream to count its pauses, and then again to share the excess among
-// them.
+// Runs a file through as a stream to measure it and its pauses, and then again to share the excess.
 fn read_twice(
   edit input: io.Reader,
   settings: Settings,
@@ -212,14 +211,18 @@ fn read_twice(
   // Whatever running time was stated, the slot is met or else every pause has given all it can, and
   // no frame goes that the real length doesn't need.
   claim if succeeds {
-    (result.input_samples - result.list.samples <= settings.slot
-        or result.list.frames == result.spare_frames)
+    result.fits_if_it_can(settings.slot)
       and cuts_no_more_than_needed(result.list, result.input_samples, settings.slot)
   }
 
   first = stream(edit input, settings, protection, _ => {})
   _ = input.seek(0) catch e { fail Failure.bad_input("{e}") }
-  counted = Settings { ..settings, total_spare: first.spare_frames }
+  counted = Settings {
+    ..settings,
+    running_time: first.input_samples,
+    total_spare: first.spare_frames,
+  }
+
   outcome = stream(edit input, counted, protection, write)
   if outcome.spare_frames != first.spare_frames or outcome.input_samples != first.input_samples {
     fail Failure.bad_input("the audio changed while it was being read")

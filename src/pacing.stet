@@ -52,24 +52,39 @@ fn Pacer.spare_ahead(self) -> Size {
   frames_ahead * spare / (@heard + assumed_seconds * @frames_per_second)
 }
 
-// A file's excess, and all that its pauses can spare, in frames.
-pub data Shares { excess: Size, total_spare: Size }
-
-// What the first pauses give between them, if this is what they can spare.
-pub fn Shares.due_from(self, spare: Size) -> Size {
-  wanted = min(@excess, @total_spare)
-  if spare >= @total_spare { wanted } else { wanted * spare / @total_spare }
+// Shares a file's excess among its pauses. All of its counts are of frames.
+pub type Shares {
+  pub readonly excess: Size,
+  pub readonly total_spare: Size,
+  pub readonly spare_heard: Size = 0,
+  pub readonly given: Size = 0,
 }
+  // The pauses so far have given their share between them, rounded down.
+  claim if @spare_heard < @total_spare {
+    0 <= min(@excess, @total_spare) * @spare_heard - @given * @total_spare < @total_spare
+  } else {
+    @given == min(@excess, @total_spare)
+  }
 
-// Returns how many frames to cut from a pause, after pauses that could spare `earlier` in all.
-pub fn Shares.allot(self, spare: Size, earlier: Size) -> Size {
-  claim result <= spare
+  // That's never too much, and the pauses to come can always make up the rest.
+  claim @given <= @excess and @given <= @spare_heard
+  claim @given + max(@total_spare - @spare_heard, 0) >= min(@excess, @total_spare)
 
-  // It's less than a frame from the pause's exact share.
-  claim if spare > 0 and earlier + spare <= @total_spare {
+pub fn Shares.new(excess: Size, total_spare: Size) -> Shares { Shares { excess, total_spare } }
+
+// Returns how many frames to cut from the pause that has just ended.
+pub fn Shares.allot(edit self, spare: Size) -> Size {
+  claim result <= spare and @given == old @given + result
+
+  // It's the pause's exact share, rounded down or up.
+  claim if spare > 0 and @spare_heard <= @total_spare {
     (result * @total_spare - min(@excess, @total_spare) * spare).abs() < @total_spare
   }
 
   // Rounding the running total, and not each share, makes the shares add up.
-  @due_from(earlier + spare) - @due_from(earlier)
+  @spare_heard += spare
+  wanted = min(@excess, @total_spare)
+  earlier = @given
+  @given = if @spare_heard < @total_spare { wanted * @spare_heard / @total_spare } else { wanted }
+  @given - earlier
 }

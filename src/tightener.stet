@@ -24,6 +24,12 @@ pub data Settings {
   total_spare: Size? = none,  // The frames that all the pauses can spare, if they've been counted.
 }
 
+// This is the fewest frames that bring the running time within the slot.
+spec fn Settings.has_excess(self, frames: Int) -> Bool {
+  @running_time - @timebase.start_of(frames) <= @slot
+    and every fewer in 0..frames { @running_time - @timebase.start_of(fewer) > @slot }
+}
+
 pub type Tightener {
   pub readonly settings: Settings,
   pub readonly protection: Protection,
@@ -58,9 +64,9 @@ pub type Tightener {
   claim (@shares is none) == (@settings.total_spare is none)
   claim if @shares is some(shares) {
     @settings.total_spare == shares.total_spare
-      and shares.excess
-        == @list.timebase.frames_covering(max(@settings.running_time - @settings.slot, 0))
-      and @list.frames == shares.due_from(@spare_frames)
+      and @settings.has_excess(shares.excess)
+      and shares.spare_heard == @spare_frames
+      and shares.given == @list.frames
   }
 
   // What has been returned is all that came before the pause, without the listed cuts.
@@ -97,6 +103,14 @@ pub spec fn Outcome.keeps_the_rules(self, settings: Settings, protection: Protec
     and avoids_passages(@list, protection)
     and cuts_only_pauses(@list, @history)
     and cuts_no_more_than_needed(@list, max(settings.running_time, @input_samples), settings.slot)
+    and if settings.running_time == @input_samples and settings.total_spare == @spare_frames {
+      @fits_if_it_can(settings.slot)
+    }
+}
+
+// The slot is met, or else the pauses have given all that they can spare.
+pub spec fn Outcome.fits_if_it_can(self, slot: Int) -> Bool {
+  @input_samples - @list.samples <= slot or @list.frames == @spare_frames
 }
 
 pub fn Outcome.output_samples(self) -> Size { @input_samples - @list.samples }
@@ -115,7 +129,7 @@ pub fn Tightener.new(settings: Settings, take protection: Protection) -> Tighten
     room: Room(timebase.frame_rate.nominal, settings.margin, settings.format.channels),
     lookahead: Lookahead(settings.format, timebase, settings.margin),
     pacer: Pacer(timebase.frame_rate.nominal, timebase.frames_covering(unprotected)),
-    shares: settings.total_spare.map(total_spare => Shares { excess, total_spare }),
+    shares: settings.total_spare.map(total_spare => Shares(excess, total_spare)),
     list: CutList(timebase, settings.min_pause),
   }
 }
@@ -195,10 +209,11 @@ fn Tightener.end_pause(edit self) -> List<u8> {
   claim result == old @pause_audio or result.size >= @bytes_in(@settings.min_pause)
   claim @pause.frames == 0 and @pause.first_frame == old @pause.first_frame + old @pause.frames
   claim @history == (old @history).after(old @pause_audio, result)
+  claim @spare_frames == old @spare_frames + (old @list).spare_frames(old @pause)
 
   spare = @list.spare_frames(@pause)
-  frames = if @shares is some(shares) {
-    shares.allot(spare, @spare_frames)
+  frames = if edit @shares is some(shares) {
+    shares.allot(spare)
   } else {
     // The excess grows if the recording outlasts its running time.
     @pacer.allot(spare, @excess_frames(max(@settings.running_time, @next_frame().start)))
@@ -271,6 +286,7 @@ pub fn Tightener.finish(take self, rest: [u8]) -> (List<u8>, Outcome) {
 
   // A closing pause gives up what the real length needs, or else all that it can spare.
   spec spare = (old @list).spare_frames(old @pause)
+  claim result.1.spare_frames == old @spare_frames + spare
   claim result.1.input_samples - result.1.list.samples <= old @settings.slot
     or result.1.list.frames == old @list.frames + spare
   claim result.1.list.frames == old @list.frames
@@ -283,6 +299,10 @@ pub fn Tightener.finish(take self, rest: [u8]) -> (List<u8>, Outcome) {
   // The real length is known now, and there's no later pause to share the excess with.
   spare_frames = @spare_frames + @list.spare_frames(@pause)
   frames = min(@list.spare_frames(@pause), @excess_frames(input_samples))
+  prove if @settings.running_time == input_samples and @settings.total_spare == spare_frames {
+    frames == @excess_frames(input_samples) or @list.frames + frames == spare_frames
+  }
+
   var audio = shorten(edit @list, @pause, frames, @settings.format, @pause_audio, @history)
   tail = rest[..rest.size - stray_bytes]
   spec before_tail = @history.after(@pause_audio, audio)
