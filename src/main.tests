@@ -149,6 +149,31 @@ test "exits with 4 if the stream breaks off" with scenarios {
   with_service(() => { expect tighten("", service()[..size]).exit_code == 4 })
 }
 
+const advice = "Check --running-time, --rate, --channels and --format."
+
+test "a file that's a second or more from its running time is refused" with scenarios {
+  (option, length, stated) = each(
+    ("--running-time 6", "0:00:07.000", "0:00:06.000"),
+    ("--running-time 8", "0:00:07.000", "0:00:08.000"),
+    ("--rate 2000", "0:00:03.500", "0:00:07.000"),
+  )
+  with_service(() => {
+    write_file("cues.txt", "0:01 0:03 prayer\n")
+    expect tighten("in.raw --slot 5 {option}")
+      == refused("the audio lasts {length}, and not {stated}. {advice}")
+    expect read_file_bytes("out.raw") is none and read_file("cuts.csv") is none
+  })
+}
+
+test "a stream that runs a second long is written, but exits with 4" with scenarios {
+  with_service(() => {
+    ran = tighten("--running-time 6 --slot 8", service())
+    expect ran.exit_code == 4 and ran.stderr.contains(advice)
+    expect read_file_bytes("out.raw") == service() and read_file("cuts.csv") is not none
+    expect tighten("--running-time 6.001 --slot 8", service()).exit_code == 0
+  })
+}
+
 test "a sheet whose lines end in a bare CR still protects its passages" with scenarios {
   with_service(() => {
     write_file("cues.txt", "# Sunday\r0:01 0:03 prayer\r0:04 0:06 silence\r")
