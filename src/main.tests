@@ -3,7 +3,7 @@ import sim
 import server/scenarios { CommandResult, read_file, read_file_bytes, run_command, write_file }
 import ./cuts { Cut }
 import ./recordings { Part, Video, noise, record }
-import ./services { Plan, Service, Studio }
+import ./services { Plan, Service, Source, Studio, advice }
 
 // Seven seconds at 1,000 samples a second. The cue sheet protects the second pause.
 fn service() -> List<u8> {
@@ -148,8 +148,6 @@ test "exits with 4 if the stream breaks off" with scenarios {
   size = each(0, 8000, 13_999)
   with_service(() => { expect tighten("", service()[..size]).exit_code == 4 })
 }
-
-const advice = "Check --running-time, --rate, --channels and --format."
 
 test "a file that's a second or more from its running time is refused" with scenarios {
   (option, length, stated) = each(
@@ -296,6 +294,12 @@ fn broadcast(drawn: Service, plan: Plan) -> List<Cut> {
       }
     }
 
+    if plan.source is :file and drawn.is_misstated(plan) {
+      expect ran.exit_code == 2 and ran.stderr.contains(advice)
+      expect read_file_bytes("out.raw") is none and read_file("cuts.csv") is none
+      return
+    }
+
     output = read_file_bytes("out.raw") else panic("no audio: {ran.stderr}")
     cuts = drawn.read_cuts(read_file("cuts.csv") else panic("no cut list"))
     drawn.check_cuts(plan, cuts)
@@ -326,9 +330,29 @@ test "any service keeps the rules, whatever its stated running time" (
 ) with scenarios {
   drawn = Service(studio, parts)
   _ = broadcast(drawn, Plan {
+    source: each(Source.all),
     running_time: stated_length(drawn, error),
     slot: max(drawn.length() - excess, 0),
     min_pause: drawn.samples_in(4 * Int(min_pause)),
+  })
+}
+
+fn byte_rate(studio: Studio) -> Int { studio.rate * studio.channels * studio.encoding.bytes }
+
+test "a wrong rate, format or number of channels is caught by the length that it gives" (
+  real: Studio,
+  stated: Studio,
+) with scenarios {
+  var drawn = Service(real)
+  drawn.play(:speech, 18_000)
+
+  // It lasts 20 seconds, so being a twentieth out is a second.
+  is_misread = (byte_rate(real) - byte_rate(stated)).abs() * 20 >= byte_rate(stated)
+  options = Service(stated).options(Plan { running_time: 20 * stated.rate, slot: 0, min_pause: 0 })
+  with_service(() => {
+    write_file("in.raw", drawn.audio())
+    expect (tighten("in.raw {options}").exit_code == 2) == is_misread
+    expect not is_misread or tighten(options, drawn.audio()).exit_code == 4
   })
 }
 

@@ -49,6 +49,12 @@ pub fn verdict(settings: Settings, outcome: Outcome) -> Verdict {
   }
 
   claim if result is :too_long { outcome.input_samples - outcome.list.samples > settings.slot }
+
+  // Audio that's a second or more from its running time may have had its cues in the wrong place.
+  claim if result is :fits | :too_long {
+    (outcome.input_samples - settings.running_time).abs() < settings.timebase.sample_rate
+  }
+
   claim (result is :ended_early)
     == (outcome.stray_bytes > 0
       or settings.running_time - outcome.input_samples >= settings.timebase.sample_rate)

@@ -189,11 +189,17 @@ fn Service.values(self, audio: [u8]) -> List<Int> {
   List.filled_by(audio.size / @studio.encoding.bytes, at => @studio.encoding.value(audio, at))
 }
 
+pub const advice = "Check --running-time, --rate, --channels and --format."
+
+pub fn Service.is_misstated(self, plan: Plan) -> Bool {
+  (plan.running_time - @length()).abs() >= @studio.rate
+}
+
 // The summary and the exit code tell the truth about the audio that was written.
 pub fn Service.check_report(self, plan: Plan, output: [u8], summary: Str, exit_code: Int) {
   overrun = output.size / (@studio.encoding.bytes * @studio.channels) - plan.slot
-  ended_early = plan.running_time - @length() >= @studio.rate
-  expect exit_code == if ended_early { 4 } else if overrun > 0 { 1 } else { 0 }
+  expect exit_code == if @is_misstated(plan) { 4 } else if overrun > 0 { 1 } else { 0 }
+  expect summary.contains(advice) == (@length() - plan.running_time >= @studio.rate)
   expect summary.contains("The result fits the slot.") == (overrun <= 0)
   if overrun > 0 {
     ms = (overrun * 1000).ceil_div(@studio.rate)
