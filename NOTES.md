@@ -4,9 +4,6 @@
 - At 29.97 frames a second, a frame isn't a whole number of samples, so "whole frames" and "exactly"
   can't both be literal. Here the listed samples add up exactly, and the listed frames agree with
   them to within one sample, however many cuts there are. Is that exact enough?
-- Audio that's much longer than the running time is only pointed out in the summary. But the cause
-  may be a wrong `--rate` or `--channels`, which puts every cue in the wrong place. Should it have
-  an exit code, as audio that's too short does?
 - Going by loudness, some sound still passes for a pause, which breaks rule 5: unmarked soft music,
   and a soft voice that runs for over ten seconds with no gap while the room isn't known. Should
   cuts be held back when in doubt, and more slots be missed?

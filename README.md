@@ -43,7 +43,7 @@ so hum on one doesn't hide a voice on another.
 | 1 | Both outputs were written, but the result is still too long. |
 | 2 | An option, the cue sheet or the audio couldn't be used. |
 | 3 | An output couldn't be written. |
-| 4 | Both outputs were written, but the audio ended a second or more early, or inside a sample. |
+| 4 | Both outputs were written, but a stream was a second or more short or long, or the audio ended inside a sample. |
 
 ## A file or a stream
 
@@ -54,6 +54,9 @@ this:
   early pauses give more than their share.
 - It has to trust `--running-time`. If that's too long, more is cut than the slot needs, and if it's
   too short, the slot may be missed.
+- Its length is only known at the end. A file that's a second or more from `--running-time` is
+  refused, since a wrong `--rate`, `--channels` or `--format` puts every cue in the wrong place. A
+  stream is written regardless, and exits with 4.
 
 ## The cut list
 

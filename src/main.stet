@@ -113,12 +113,22 @@ fn check_apart(output: Path, other: Path, complaint: Str) {
   }
 }
 
-fn open_audio(path: Path?) -> io.Reader {
+// The size of a regular file that's named as the audio. Anything else is a stream.
+fn file_size(path: Path?, input: io.Reader) -> Size? {
+  if path is none { none } else { input.size() }
+}
+
+fn open_audio(path: Path?, settings: Settings) -> io.Reader {
   var input = io.reader_or_stdin(path)
 
   // A header would be taken for sound, and shift every sample after it.
   if input.fill(12) >= 12 and input.buffered()[8..].starts_with("WAVE") {
     fail Failure.bad_input("the audio is a WAV file, and has to be raw samples")
+  }
+
+  if file_size(path, input) is some(size)
+      and report.wrong_length(settings, size / settings.format.sample_bytes()) is some(why) {
+    fail Failure.bad_input(why)
   }
 
   input
@@ -231,15 +241,13 @@ fn read_twice(
   outcome
 }
 
-// The size of a regular file that's named as the audio. Anything else is a stream.
-fn file_size(path: Path?, input: io.Reader) -> Size? {
-  if path is none { none } else { input.size() }
-}
-
 fn run(options: Options, settings: Settings) -> Outcome {
   check_files(options) catch io.Error(e) { fail Failure.bad_input("{e}") }
   protection = read_cue_sheet(options.cues.path(), options.running_time, settings.timebase)
-  var input = open_audio(options.input?.path()) catch io.Error(e) { fail Failure.bad_input("{e}") }
+  var input = open_audio(options.input?.path(), settings) catch io.Error(e) {
+    fail Failure.bad_input("{e}")
+  }
+
   is_file = file_size(options.input?.path(), input) is not none
   var finished: Outcome? = none
 
@@ -266,6 +274,7 @@ table exit_code(verdict: report.Verdict) -> u8 {
   :fits        => 0
   :too_long    => 1
   :ended_early => 4
+  :ran_long    => 4
 }
 
 fn main() -> u8 {

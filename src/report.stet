@@ -5,6 +5,7 @@ import ./tightener { Outcome, Settings }
 import ./timebase { FrameRate, Timebase }
 
 const header = "cut,in,out,join,first_frame,frames,first_sample,samples\n"
+const advice = "Check --running-time, --rate, --channels and --format."
 
 pub fn cut_list_csv(list: CutList) -> Text {
   rate = list.timebase.frame_rate
@@ -41,7 +42,27 @@ fn dropped_labels(frame: Size, nominal: Int) -> Int {
   skipped * short_minutes
 }
 
-pub type Verdict = fits | too_long | ended_early
+// A running time may be given to the second. If it's further out, the source has died, or an option
+// is wrong and may have put every cue in the wrong place.
+fn is_short(settings: Settings, samples: Size) -> Bool {
+  settings.running_time - samples >= settings.timebase.sample_rate
+}
+
+fn is_long(settings: Settings, samples: Size) -> Bool {
+  samples - settings.running_time >= settings.timebase.sample_rate
+}
+
+// Says why a file of this many samples is refused, if it is.
+pub fn wrong_length(settings: Settings, samples: Size) -> Text? {
+  claim (result is none)
+    == ((samples - settings.running_time).abs() < settings.timebase.sample_rate)
+
+  if not is_short(settings, samples) and not is_long(settings, samples) { return none }
+  stated = length(settings.timebase, settings.running_time)
+  "the audio lasts {length(settings.timebase, samples)}, and not {stated}. {advice}"
+}
+
+pub type Verdict = fits | too_long | ended_early | ran_long
 
 pub fn verdict(settings: Settings, outcome: Outcome) -> Verdict {
   claim if result is :fits {
@@ -55,13 +76,16 @@ pub fn verdict(settings: Settings, outcome: Outcome) -> Verdict {
     (outcome.input_samples - settings.running_time).abs() < settings.timebase.sample_rate
   }
 
+  claim if result is :ran_long {
+    outcome.input_samples - settings.running_time >= settings.timebase.sample_rate
+  }
+
   claim (result is :ended_early)
     == (outcome.stray_bytes > 0
       or settings.running_time - outcome.input_samples >= settings.timebase.sample_rate)
 
-  // A running time may be given to the second. If more is missing, the source has probably died.
-  missing = settings.running_time - outcome.input_samples
-  if missing >= settings.timebase.sample_rate or outcome.stray_bytes > 0 { return :ended_early }
+  if is_short(settings, outcome.input_samples) or outcome.stray_bytes > 0 { return :ended_early }
+  if is_long(settings, outcome.input_samples) { return :ran_long }
   if outcome.output_samples() > settings.slot { :too_long } else { :fits }
 }
 
@@ -89,6 +113,10 @@ pub fn summary(settings: Settings, outcome: Outcome) -> Text {
   lines.push(fit_line(timebase, outcome.output_samples() - settings.slot))
   if verdict(settings, outcome) is :ended_early {
     lines.push("The recording seems to have broken off, so the result may be incomplete.")
+  }
+
+  if is_long(settings, outcome.input_samples) {
+    lines.push("The cues may have been in the wrong place. {advice}")
   }
 
   lines.join("\n")

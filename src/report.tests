@@ -80,3 +80,9 @@ test "part of a sample is pointed out" {
   expect summary(planned, outcome_of(4_800_000, stray_bytes: 1)).contains("part of a sample")
   expect verdict(planned, outcome_of(4_800_000, stray_bytes: 1)) == :ended_early
 }
+
+test "audio that runs a second long is pointed out, even if it ends in part of a sample" {
+  expect verdict(planned, outcome_of(4_847_999)) == :too_long
+  expect verdict(planned, outcome_of(4_848_000)) == :ran_long
+  expect summary(planned, outcome_of(4_848_000, stray_bytes: each(0, 1))).ends_with(advice)
+}
