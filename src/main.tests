@@ -145,8 +145,18 @@ test "soft words on the left aren't cut while the right hums" with scenarios {
 }
 
 test "exits with 4 if the stream breaks off" with scenarios {
-  size = each(0, 8000, 13_999)
+  size = each(2, 8000, 13_999)
   with_service(() => { expect tighten("", service()[..size]).exit_code == 4 })
+}
+
+test "a dead source doesn't empty the last run's outputs" with scenarios {
+  with_service(() => {
+    write_file("out.raw", "the last run's audio")
+    write_file("cuts.csv", "the last run's cuts")
+    expect tighten("") == refused("the audio is empty, or has less than one sample")
+    expect read_file("out.raw") == "the last run's audio"
+    expect read_file("cuts.csv") == "the last run's cuts"
+  })
 }
 
 test "a file that's a second or more from its running time is refused" with scenarios {
