@@ -2,6 +2,7 @@
 import sim
 import server/scenarios { CommandResult, read_file, read_file_bytes, run_command, write_file }
 import ./cuts { Cut }
+import ./pcm { Channels, Encoding }
 import ./recordings { Part, Video, noise, record }
 import ./services { Plan, Service, Source, Studio, advice }
 
@@ -179,6 +180,53 @@ test "a stream that runs a second long is written, but exits with 4" with scenar
     expect ran.exit_code == 4 and ran.stderr.contains(advice)
     expect read_file_bytes("out.raw") == service() and read_file("cuts.csv") is not none
     expect tighten("--running-time 6.001 --slot 8", service()).exit_code == 0
+  })
+}
+
+// Runs over the last run's outputs. They have to stay if it's refused, and to be replaced if not.
+fn rerun(arguments: Str, input: [u8] = []) -> CommandResult {
+  outputs = ["out.raw", "cuts.csv"]
+  for name in outputs { write_file(name, "the last run's") }
+  ran = tighten(arguments, input)
+  for name in outputs {
+    expect (read_file(name) == "the last run's") == (ran.exit_code == 2)
+  }
+
+  ran
+}
+
+test "audio is written if it has a whole sample, and is refused if not" (
+  encoding: Encoding,
+  channels: Channels,
+) with scenarios {
+  width = encoding.bytes * channels
+  audio = List.filled(each(0, 1, width - 1, width, width + 1), u8(7))
+  options = "--format {encoding.name} --channels {channels} --running-time 0.5 --cues none.txt"
+  with_service(() => {
+    write_file("none.txt", "")
+    write_file("in.raw", audio)
+    ran = if each(Source.all) is :file { rerun("in.raw {options}") } else { rerun(options, audio) }
+    expect ran.exit_code == if audio.size < width { 2 } else if audio.size == width { 0 } else { 4 }
+  })
+}
+
+test "every kind of refusal leaves the last run's outputs" with scenarios {
+  arguments = each(
+    "",
+    "missing.raw",
+    ".",
+    "in.wav",
+    "in.raw --rate 0",
+    "in.raw --rate 2000",
+    "in.raw --running-time 5",
+    "in.raw --cues missing.txt",
+    "in.raw --cues unclear.txt",
+    "in.raw --cuts out.raw",
+  )
+  with_service(() => {
+    write_file("in.wav", "RIFF....WAVE" + by_turns([7000]))
+    write_file("unclear.txt", "0.01 0.03 prayer")
+    expect rerun(arguments).exit_code == 2
   })
 }
 
