@@ -9,8 +9,6 @@
   cuts be held back when in doubt, and more slots be missed?
 - Some real pauses are left: those in the ten seconds before a mute or a fade-out, those in the
   minute after a fade-in, and many in a room that hovers at -90 dBFS. Is that time needed?
-- Audio that breaks off, even before its first sample, still replaces both outputs, with exit code
-  4. Should the old ones be kept?
 
 ## Rules that must always hold
 1. A prayer, a hymn or an intentional silence comes through sample for sample.
@@ -22,6 +20,7 @@
 6. If the result is still too long for the slot, I'm told by how much.
 7. Nothing is cut while any channel is more than the margin above its own room.
 8. A file meets its slot whenever its pauses can spare enough.
+9. A refused run leaves the named outputs as they were.
 
 ## Other rules
 - A *file* is a regular file that's named as the audio. Anything else is a *stream*, even standard
@@ -58,6 +57,8 @@
 - A WAV file is refused, as is audio on a standard stream that's a terminal. So is an output that
   is an input or the other output, and audio that goes where standard error does, but any of them
   may be /dev/null. An unfinished last sample is dropped and reported.
+- Audio with no whole sample is refused. A stream that breaks off later is still written, since it
+  may be the only copy.
 - Each named output is replaced whole or not at all, the audio first. So after exit code 3 or an
   interruption, new audio may sit beside an old cut list. An interrupted run may also leave a hidden
   temporary file, which the next run removes.

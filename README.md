@@ -41,7 +41,7 @@ so hum on one doesn't hide a voice on another.
 |-|-|
 | 0 | The result fits the slot. |
 | 1 | Both outputs were written, but the result is still too long. |
-| 2 | An option, the cue sheet or the audio couldn't be used. |
+| 2 | An option, the cue sheet or the audio couldn't be used. The named outputs are as they were. |
 | 3 | An output couldn't be written. |
 | 4 | Both outputs were written, but a stream was a second or more short or long, or the audio ended inside a sample. |
 

@@ -131,6 +131,11 @@ fn open_audio(path: Path?, settings: Settings) -> io.Reader {
     fail Failure.bad_input(why)
   }
 
+  // A dead source mustn't replace the last run's outputs with empty ones.
+  if input.fill(settings.format.sample_bytes()) < settings.format.sample_bytes() {
+    fail Failure.bad_input("the audio is empty, or has less than one sample")
+  }
+
   input
 }
 
