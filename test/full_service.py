@@ -1,5 +1,6 @@
 #!/usr/bin/env python3
-"""Pipes a 61-minute stereo service through the built program, and checks every byte of the result."""
+"""Runs a 61-minute stereo service through the built program, as a stream and as a file, and checks
+every byte of the results."""
 import csv
 import math
 import os
@@ -7,6 +8,7 @@ import random
 import resource
 import struct
 import subprocess
+import tempfile
 import threading
 from fractions import Fraction
 
@@ -44,9 +46,12 @@ def make_service():
     return parts, length
 
 
-def start(parts, length, stdout):
-    command = [os.environ["PROGRAM"], "--running-time", f"{length / RATE:.6f}", "--slot", "58:30"]
+def start(source, parts, length, stdout):
+    command = [os.environ["PROGRAM"], source, "--running-time", f"{length / RATE:.6f}", "--slot", "58:30"]
     command += ["--fps", "29.97", "--cues", "cues.txt", "--cuts", "cuts.csv"]
+    if source != "-":
+        return subprocess.Popen(command, stdout=stdout)
+
     process = subprocess.Popen(command, stdin=subprocess.PIPE, stdout=stdout)
 
     def feed():
@@ -84,21 +89,29 @@ def check_audio(output, parts, cuts):
     assert output.read() == b""
 
 
-def main():
-    with open("cues.txt", "w") as sheet:
-        sheet.writelines(f"{since} {until} {kind}\n" for since, until, kind in CUES)
-    parts, length = make_service()
-
+def check_run(source, parts, length):
     # The first run gives the cut list, so that the second's audio can be checked as it streams.
-    assert start(parts, length, subprocess.DEVNULL).wait() == 0
+    assert start(source, parts, length, subprocess.DEVNULL).wait() == 0
     with open("cuts.csv") as rows:
         columns = "first_frame", "frames", "first_sample", "samples"
         cuts = [{column: int(row[column]) for column in columns} for row in csv.DictReader(rows)]
     check_cuts(cuts, length)
 
-    process = start(parts, length, subprocess.PIPE)
+    process = start(source, parts, length, subprocess.PIPE)
     check_audio(process.stdout, parts, cuts)
     assert process.wait() == 0
+
+
+def main():
+    with open("cues.txt", "w") as sheet:
+        sheet.writelines(f"{since} {until} {kind}\n" for since, until, kind in CUES)
+    parts, length = make_service()
+    check_run("-", parts, length)
+
+    with tempfile.NamedTemporaryFile(dir=".") as recording:
+        recording.writelines(audio for _, _, audio in parts)
+        recording.flush()
+        check_run(recording.name, parts, length)
 
     peak_kb = resource.getrusage(resource.RUSAGE_CHILDREN).ru_maxrss
     assert peak_kb < 100_000, f"700 MB of audio took {peak_kb} KB of memory"

@@ -36,6 +36,11 @@ expect_exit 0 tighten in.raw --cues /dev/null --cuts /dev/null --out /dev/null
 expect_exit 0 tighten in.raw --cues /dev/null > /dev/null
 tighten in.raw --cuts /dev/stdout --out /dev/null | grep -q ',96000$'
 
+# Only a regular file that's named is refused for its length. The same audio as a stream is written.
+expect_exit 2 tighten in.raw --running-time 9 --out out.raw
+expect_exit 4 tighten --running-time 9 --out out.raw < in.raw
+expect_exit 4 tighten <(cat in.raw) --running-time 9 --out out.raw
+
 # Any of the four files may be a pipe.
 tighten <(cat in.raw) --cues <(cat cues.txt) --cuts >(cat > /dev/null) --out >(wc -c) |
   grep -q 1536000
