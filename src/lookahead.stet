@@ -55,11 +55,14 @@ pub fn Lookahead.hears_quieter_than(self, levels: [F64]) -> Bool {
 fn Lookahead.channel_falls_below(self, channel: Size, level: F64) -> Bool {
   if level <= digital_silence { return false }
 
+  // Each stretch is tried from its end, so one frame that isn't quieter usually rules it all out.
   stretch_frames = frames_in_stretch(@timebase.frame_rate.nominal)
-  var run = 0
-  for ahead in @levels {
-    run = if ahead[channel] + F64(@margin) < level { run + 1 } else { 0 }
-    if run == stretch_frames { return true }
+  var start = 0
+  while start + stretch_frames <= @levels.size {
+    var end = start + stretch_frames
+    while end > start and @levels[end - 1][channel] + F64(@margin) < level { end -= 1 }
+    if end == start { return true }
+    start = end
   }
 
   false

@@ -23,6 +23,18 @@ test "a gap counts if it's a fifth of a second long, and comes within ten second
   }
 }
 
+test "a gap counts wherever it falls among shorter ones" (runs: List<(Bool, u8)>) {
+  var audio = noise(-30, 40), run = 0, longest = 0
+  for (is_gap, length) in runs.first_items(40) {
+    frames = Int(length) % 6
+    audio.append(noise(if is_gap { -54 } else { -30 }, 40 * frames))
+    if is_gap { run += frames } else if frames > 0 { run = 0 }
+    longest = max(longest, run)
+  }
+
+  expect looking_at(audio).hears_quieter_than([soft_voice]) == (longest >= 5)
+}
+
 test "a sound that's within the margin isn't quieter" {
   expect not looking_at(noise(-34, 5000)).hears_quieter_than([soft_voice])
 }
