@@ -1,19 +1,13 @@
 # Notes
 
 ## Open questions
-- At 29.97 frames a second, a frame isn't a whole number of samples, so "whole frames" and "exactly"
-  can't both be literal. Here the listed samples add up exactly, and the listed frames agree with
-  them to within one sample, however many cuts there are. Is that exact enough?
-- Going by loudness, some sound still passes for a pause, which breaks rule 5: unmarked soft music,
-  and a soft voice that runs for over ten seconds with no gap while the room isn't known. Should
-  cuts be held back when in doubt, and more slots be missed?
-- Some real pauses are left: those in the ten seconds before a mute or a fade-out, those in the
-  minute after a fade-in, and many in a room that hovers at -90 dBFS. Is that time needed?
+None.
 
 ## Rules that must always hold
 1. A prayer, a hymn or an intentional silence comes through sample for sample.
 2. No pause is cut below the minimum length.
-3. Every cut is a whole number of video frames, so the picture stays in step with the sound.
+3. Every cut is a whole number of video frames, so the picture stays in step with the sound. At 29.97,
+   where a frame isn't a whole number of samples, that's to within one sample over all the cuts.
 4. The listed cuts add up exactly to the difference in running time.
 5. Only pauses are cut, and by no more than the slot needs. A file goes by its real length. A stream
    has to trust the stated running time until it ends.
@@ -23,8 +17,8 @@
 9. A refused run leaves the named outputs as they were.
 
 ## Other rules
-- A *file* is a regular file that's named as the audio. Anything else is a *stream*, even standard
-  input that's redirected from a file. Both have the same pauses.
+- A *file* is a regular file that's named as the audio, even through a link such as /dev/stdin.
+  Anything else is a *stream*. The same audio has the same pauses either way.
 - Each of a file's pauses gives its share of the excess, in proportion to the frames it can spare,
   rounded down or up. If that's not enough, each gives all it can. A file is refused if its length
   or its spare time changes between the two readings.
@@ -33,8 +27,8 @@
   Neither is ever padded.
 - A stream's cuts aim to be done before the last eighth of the unprotected time, or its last ten
   seconds if that's more. So early pauses give somewhat more than late ones.
-- A stream that outlasts the running time adds to the excess. A pause that ends it gives up
-  what the real length needs, as far as it can. The summary uses the real length.
+- A stream that outlasts the running time adds to the excess. A pause that ends it gives up what
+  the real length needs, as far as it can. The summary uses the real length.
 - A cut is in the middle of its pause, and is joined by a 10 ms linear crossfade inside the pause.
   At least two frames of a pause stay, whatever the minimum is.
 - A pause with over a minute to spare is treated as several, and each keeps the minimum.
@@ -47,8 +41,9 @@
 - Those two tests go for the loudest channel, and for each channel against its own room, unless it's
   digitally silent. Something much louder on any one channel is enough for all their rooms.
 - Digital silence on every channel is a mute, and isn't the room. On just some, it's their room, as
-  it would be behind a noise gate. So when a silent channel is opened, its noise isn't a pause for a
-  minute.
+  it would be behind a noise gate. So the pauses are left in the ten seconds before one channel is
+  muted, and in the minute after it's opened.
+- The pauses in the minute after a fade-in are left, as are many in a room that hovers at -90 dBFS.
 - Cues may overlap, come in any order and run past the end. One that starts at or after the running
   time is refused, as is an unknown kind. The sheet is required, but may be empty. Its lines may end
   in LF, CR LF or CR. A soft line break or a page break inside a line is refused.

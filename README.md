@@ -1,8 +1,8 @@
 # tighten
 
 Shortens the pauses in a church service's audio to meet a broadcast slot. It leaves prayers, hymns
-and intentional silence alone, and lists the matching cuts for the picture. It reads a file twice, or
-a stream once, and each reading of an hour of stereo takes about four seconds.
+and intentional silence alone, and lists the matching cuts for the picture. It reads a file twice,
+or a stream once, and each reading of an hour of stereo takes about four seconds.
 
 ## Running it
 
@@ -33,9 +33,12 @@ or `--format` says otherwise. A summary goes to standard error:
 If it says "Couldn't save" instead, try a lower `--min-pause` (0.5 seconds), or a higher `--margin`
 (6 dB), which is how far above the room's noise still counts as a pause. `--help` lists every option.
 
-Pauses are found by loudness alone. So mark all music, since a soft passage can pass for the room,
-and lower `--margin` if a voice is barely louder than the room. Each channel has a room of its own,
-so hum on one doesn't hide a voice on another.
+Pauses are found by loudness alone, so lower `--margin` if a voice is barely louder than the room.
+Each channel has a room of its own, so hum on one doesn't hide a voice on another. Two things can't
+be told from a pause, and may be cut unless they're on the cue sheet:
+- Soft music.
+- Soft speech that runs for over ten seconds with no gap, when the room hasn't been heard in the
+  last minute.
 
 | Exit code | Meaning |
 |-|-|
@@ -81,21 +84,28 @@ Proved of every run that finishes (src/rules.stet and src/cuts.stet have the exa
   exactly to the difference in length.
 - Each cut is inside a pause of its own, and leaves it the minimum length. A pause is a run of
   unprotected frames that were all judged quiet. Whether that judgment is right is only tested.
-- With one frame fewer cut, the slot would be missed. That goes by the stated running time or the
-  real one, whichever is longer, so overstating it can still cost more than was needed.
+- With one frame fewer cut, the slot would be missed. A file goes by its real length. A stream goes
+  by that or the stated running time, whichever is longer.
+- A file meets its slot, or else the cuts take all the spare time that was counted in its pauses.
+  That both readings count the same is checked on every run.
 - A pause that ends the recording gives up what the real length needs, or all that it can spare.
-- A result that's longer than the slot is never judged to fit.
+- A result that's longer than the slot is never judged to fit. Nor is audio that's a second or more
+  from its running time.
 
 The proofs stop at the cut list's numbers, before they're written as text, and at the calls that
 read and write files. They suppose that the recording doesn't change while it's read. Turning the
-options' times into samples, the cue sheet, the stream and the verdict each have a proof, but handing
-one's result to the next, in `main` and `run`, is only tested. No claim rules out a panic.
+options' times into samples, the cue sheet, the stream, the file and the verdict each have a proof,
+but handing one's result to the next, in `main` and `run`, is only tested. No claim rules out a panic.
 
 Only tested:
-- Telling a pause from speech, on every channel, and sharing the excess in proportion.
-- That the slot is met: by a long pause just before the closing hymn, and by a sermon whose pauses
-  are spread through it and have twice the spare time that's needed. One pass can miss a tighter
+- Telling a pause from speech, on every channel, and that a file has the same pauses as a stream.
+- Sharing the excess in proportion. For a file, the arithmetic of a share is proved to be within a
+  frame, but that each pause's cut is that share isn't.
+- That a stream meets its slot: by a long pause just before the closing hymn, and by a sermon whose
+  pauses are spread through it and have twice the spare time that's needed. It can miss a tighter
   slot, or an easy one if most of the spare time comes early.
+- Telling a file from a stream, refusing a file of the wrong length or audio with no sample, and
+  that a refused run leaves the named outputs alone.
 - The sound of a fade. Its arithmetic is proved to stay between the two values that it mixes, but
   reading and storing those values isn't.
 - How long a frame is at each frame rate, which the proofs take from the code.
@@ -108,7 +118,8 @@ Only tested:
 
 Generated services go through the whole command, with a cue sheet and a running time that may be
 up to three seconds out, and their audio is compared with an edit that's made from the written cut
-list. A 61-minute service goes through the built program. All of the sound is synthetic.
+list. They run as files and as streams, and so does a 61-minute service that goes through the built
+program. All of the sound is synthetic.
 
 Checked at run time: that a cut asks for no more than its pause can spare, that the audio is read
 from its start, and that no index or arithmetic goes out of range.
