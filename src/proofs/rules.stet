@@ -59,7 +59,6 @@ pub proof fn cutting(
     byte_in_sample(at, start, width)
     byte_in_sample(at, cut.first_sample, width)
     byte_in_sample(at, cut.end() + fade, width)
-    byte_in_sample(at, pause.end(list.timebase), width)
     if sample < start {
       prove saved_before(list.cuts, sample) == saved_before(earlier.cuts, sample)
       prove if is_cut_or_faded(earlier, sample) { is_cut_or_faded(list, sample) }
