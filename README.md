@@ -89,13 +89,14 @@ Proved of every run that finishes (src/rules.stet and src/cuts.stet have the exa
 - A file meets its slot, or else the cuts take all the spare time that was counted in its pauses.
   That both readings count the same is checked on every run.
 - A pause that ends the recording gives up what the real length needs, or all that it can spare.
-- A result that's longer than the slot is never judged to fit. Nor is audio that's a second or more
-  from its running time.
+- A result that's longer than the slot is never judged to fit, and audio that's a second or more
+  from its running time is always flagged.
 
 The proofs stop at the cut list's numbers, before they're written as text, and at the calls that
 read and write files. They suppose that the recording doesn't change while it's read. Turning the
 options' times into samples, the cue sheet, the stream, the file and the verdict each have a proof,
-but handing one's result to the next, in `main` and `run`, is only tested. No claim rules out a panic.
+but handing one's result to the next, in `main` and `run`, is only tested. No claim rules out a
+panic.
 
 Only tested:
 - Telling a pause from speech, on every channel, and that a file has the same pauses as a stream.
