@@ -1,7 +1,8 @@
 # Notes
 
 ## Open questions
-None.
+- Should `--edl -` be let through at a terminal? The summary goes there too, so it's refused, as the
+  ticket's words ask. It works once standard output or standard error is redirected.
 
 ## Rules that must always hold
 1. A prayer, a hymn or an intentional silence comes through sample for sample.
@@ -13,15 +14,21 @@ None.
    has to trust the stated running time until it ends.
 6. If the result is still too long for the slot, I'm told by how much.
 7. Nothing is cut while any channel is more than the margin above its own room.
-8. A file meets its slot whenever its pauses can spare enough.
+8. A file meets its slot whenever its pauses can spare enough, in as many cuts as `--max-cuts` allows.
 9. A refused run leaves the named outputs as they were.
+10. There are never more cuts than `--max-cuts`, even if the slot is missed.
+11. The picture's edit keeps every whole frame that isn't in a listed cut, once and in order, and no
+    other.
 
 ## Other rules
 - A *file* is a regular file that's named as the audio, even through a link such as /dev/stdin.
   Anything else is a *stream*. The same audio has the same pauses either way.
 - Each of a file's pauses gives its share of the excess, in proportion to the frames it can spare,
   rounded down or up. If that's not enough, each gives all it can. A file is refused if its length
-  or its spare time changes between the two readings.
+  or its spare time changes between the two readings, or with `--max-cuts`, that of any one pause.
+- With `--max-cuts`, only that many pauses share the excess: those that can spare the most frames,
+  and the earlier of equal ones. A share may round down to nothing, which leaves fewer cuts. A miss
+  names the least limit that would fit, if any would. A stream is refused before any of it is read.
 - The excess is rounded up to a frame, so the result may be under the slot by less than a frame. A
   file that already fits is unchanged, and so is a stream if its stated running time fits too.
   Neither is ever padded.
@@ -31,7 +38,8 @@ None.
   the real length needs, as far as it can. The summary uses the real length.
 - A cut is in the middle of its pause, and is joined by a 10 ms linear crossfade inside the pause.
   At least two frames of a pause stay, whatever the minimum is.
-- A pause with over a minute to spare is treated as several, and each keeps the minimum.
+- A pause with over a minute to spare is treated as several. Each keeps the minimum, and counts
+  toward `--max-cuts`.
 - The room is the quietest fifth of a second in the last unprotected minute. Until both the room and
   something much louder have been heard, only digital silence (-90 dBFS or less) is a pause.
 - A frame isn't quiet if a fifth of a second within the next ten seconds is more than the margin
@@ -50,10 +58,17 @@ None.
 - A cue's time is refused if it has no colon and exactly two digits after its point, as 12.30 has.
   An option's isn't. A title is refused if it has two times and a kind as consecutive words.
 - A WAV file is refused, as is audio on a standard stream that's a terminal. So is an output that
-  is an input or the other output, and audio that goes where standard error does, but any of them
-  may be /dev/null. An unfinished last sample is dropped and reported.
+  is an input or another output, and audio or an edit that goes where standard error does, but any
+  of them may be /dev/null. An unfinished last sample is dropped and reported.
 - Audio with no whole sample is refused. A stream that breaks off later is still written, since it
   may be the only copy.
-- Each named output is replaced whole or not at all, the audio first. So after exit code 3 or an
-  interruption, new audio may sit beside an old cut list. An interrupted run may also leave a hidden
-  temporary file, which the next run removes.
+- Each named output is replaced whole or not at all: the audio, then the cut list, then the edit. So
+  after exit code 3 or an interruption, new audio may sit beside an old list. An interrupted run may
+  also leave a hidden temporary file, which the next run removes.
+- The edit ends with the audio's last whole frame, and has no event if there's none. Where a frame
+  isn't a whole number of samples, its end is rounded down to one, as it is for the cuts.
+- Each field of `--start-timecode` has two digits, but the frames may have three above 100 frames a
+  second. It's refused if a field is missing or out of range, if drop-frame skips that label, or if
+  it has a semicolon at any rate but 29.97 and 59.94.
+- Only times in the recording wrap at midnight, and only with `--start-timecode`. An event that
+  crosses midnight stays one event, whose out reads earlier than its in.
