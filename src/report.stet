@@ -2,44 +2,25 @@
 import ./cuts { CutList }
 import ./elapsed { clock_text }
 import ./tightener { Outcome, Settings }
-import ./timebase { FrameRate, Timebase }
+import ./timebase { Timebase }
+import ./timecode { Timecodes }
 
 const header = "cut,in,out,join,first_frame,frames,first_sample,samples\n"
 const advice = "Check --running-time, --rate, --channels and --format."
 
 pub fn cut_list_csv(list: CutList) -> Text {
-  rate = list.timebase.frame_rate
+  timecodes = Timecodes(list.timebase.frame_rate)
   var csv = copy header, frames_cut = 0
   for index, cut in list.cuts {
-    cut_in = timecode(cut.first_frame, rate)
-    cut_out = timecode(cut.first_frame + cut.frames, rate)
-    join = timecode(cut.first_frame - frames_cut, rate)
+    cut_in = timecodes.from_zero(cut.first_frame)
+    cut_out = timecodes.from_zero(cut.first_frame + cut.frames)
+    join = timecodes.from_zero(cut.first_frame - frames_cut)
     csv.add("{index + 1},{cut_in},{cut_out},{join},")
     csv.add("{cut.first_frame},{cut.frames},{cut.first_sample},{cut.samples}\n")
     frames_cut += cut.frames
   }
 
   csv
-}
-
-// SMPTE timecode. At 29.97 and 59.94 it's drop-frame, which a semicolon marks.
-fn timecode(frame: Size, rate: FrameRate) -> Text {
-  is_drop_frame = rate.is_ntsc and rate.nominal is 30 | 60
-  label = if is_drop_frame { frame + dropped_labels(frame, rate.nominal) } else { frame }
-  seconds = label / rate.nominal
-  clock = [seconds / 3600, seconds / 60 % 60, seconds % 60].map(field => field.zero_pad(2))
-  separator = if is_drop_frame { ";" } else { ":" }
-  "{clock.join(":")}{separator}{(label % rate.nominal).zero_pad(2)}"
-}
-
-// Drop-frame timecode skips the first two labels of each minute (four at 59.94), but for every
-// tenth minute.
-fn dropped_labels(frame: Size, nominal: Int) -> Int {
-  skipped = nominal / 15
-  short_minute = 60 * nominal - skipped
-  ten_minutes = 10 * short_minute + skipped
-  short_minutes = 9 * (frame / ten_minutes) + max(frame % ten_minutes - skipped, 0) / short_minute
-  skipped * short_minutes
 }
 
 // A running time may be given to the second. If it's further out, the source has died, or an option
