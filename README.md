@@ -71,6 +71,11 @@ Remove the frames from `in` up to, but not including, `out`. Those are in the or
 so work from the last cut back. `join` is where the cut falls in the result. Everything counts from
 zero, and at 29.97 and 59.94 the timecode is drop-frame.
 
+`--start-timecode HH:MM:SS:FF` is the camera's timecode at the first frame. It shifts the times in
+the recording, which then wrap to zero at midnight. Times in the result, frame and sample numbers
+and the cues still count from zero. At 29.97 and 59.94, write a semicolon before the frames if the
+camera counts drop-frame. With a colon, every timecode that's written is non-drop.
+
 ## What's proved, and what's tested
 
 Proved of every run that finishes (src/rules.stet and src/cuts.stet have the exact terms):

@@ -11,6 +11,7 @@ import ./room { Margin }
 import ./rules { cuts_no_more_than_needed }
 import ./tightener { Outcome, Settings, Tightener }
 import ./timebase { FrameRate, SampleRate, Timebase }
+import ./timecode { Timecodes }
 
 // Shortens the pauses in raw audio to meet a broadcast slot, and lists the cuts for the picture.
 // A TIME is written as 1:02:03.5, 58:30 or 0.5.
@@ -22,6 +23,7 @@ data Options {
   cues: cli.File,  // the cue sheet, with lines such as: 12:30 14:05 prayer
   cuts: cli.File,  // where to write the cut list, as CSV
   out: cli.FileOrDash?,  // where to write the audio, if not to standard output
+  start_timecode: Text?,  // the camera's timecode at the first frame, with ;FF if it's drop-frame
   min_pause: Elapsed = Elapsed { micros: 500_000 },  // the least that's left of a pause
   margin: Margin = 6,  // how many decibels above the room's noise still count as a pause
   rate: SampleRate = 48_000,  // samples per second
@@ -35,6 +37,7 @@ Options is cli.Cli {
   slot as "--slot TIME",
   fps as "--fps RATE",
   out as "-o --out",
+  start_timecode as "--start-timecode HH:MM:SS:FF",
   min_pause as "--min-pause TIME",
   margin as "--margin DB",
   rate as "--rate HZ",
@@ -63,6 +66,13 @@ fn Options.settings(self) -> Settings {
     slot: timebase.sample_at(@slot, :half_up),
     min_pause: timebase.sample_at(@min_pause, :ceiling),
     margin: @margin,
+  }
+}
+
+fn Options.timecodes(self) -> Timecodes {
+  start = @start_timecode else return Timecodes(@fps)
+  timecode.starting_at(start, @fps) catch problem {
+    fail Failure.bad_input("--start-timecode {problem.message}")
   }
 }
 
@@ -247,6 +257,7 @@ fn read_twice(
 }
 
 fn run(options: Options, settings: Settings) -> Outcome {
+  timecodes = options.timecodes()
   check_files(options) catch io.Error(e) { fail Failure.bad_input("{e}") }
   protection = read_cue_sheet(options.cues.path(), options.running_time, settings.timebase)
   var input = open_audio(options.input?.path(), settings) catch io.Error(e) {
@@ -265,7 +276,7 @@ fn run(options: Options, settings: Settings) -> Outcome {
         stream(edit input, settings, protection, write_audio)
       }
 
-      write_cuts(report.cut_list_csv(outcome.list))
+      write_cuts(report.cut_list_csv(outcome.list, timecodes))
       finished = outcome
     })
   }) catch io.Error(e) {

@@ -92,6 +92,22 @@ test "a file that fits is unchanged, though its running time was overstated" wit
   })
 }
 
+test "the camera's timecode shifts a cut's in and out past midnight, and nothing else"
+    with scenarios {
+  with_service(() => {
+    expect tighten("in.raw --start-timecode 23:59:58:00").exit_code == 0
+    expect read_file("cuts.csv")?.lines().last()
+      == "1,23:59:59:14,00:00:00:14,00:00:01:14,39,25,1560,1000"
+  })
+}
+
+test "a timecode that doesn't exist is refused by the option's name" with scenarios {
+  with_service(() => {
+    expect tighten("in.raw --fps 29.97 --start-timecode 10:01:00;00")
+      == refused("--start-timecode is a label that drop-frame timecode skips")
+  })
+}
+
 test "a file that loses its pause between the two readings is refused" with scenarios {
   var refusals = 0
   for operation in 1..=40 {
@@ -222,6 +238,7 @@ test "every kind of refusal leaves the last run's outputs" with scenarios {
     "in.raw --cues missing.txt",
     "in.raw --cues unclear.txt",
     "in.raw --cuts out.raw",
+    "in.raw --start-timecode 10:00:00",
   )
   with_service(() => {
     write_file("in.wav", "RIFF....WAVE" + by_turns([7000]))

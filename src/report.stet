@@ -8,12 +8,11 @@ import ./timecode { Timecodes }
 const header = "cut,in,out,join,first_frame,frames,first_sample,samples\n"
 const advice = "Check --running-time, --rate, --channels and --format."
 
-pub fn cut_list_csv(list: CutList) -> Text {
-  timecodes = Timecodes(list.timebase.frame_rate)
+pub fn cut_list_csv(list: CutList, timecodes: Timecodes) -> Text {
   var csv = copy header, frames_cut = 0
   for index, cut in list.cuts {
-    cut_in = timecodes.from_zero(cut.first_frame)
-    cut_out = timecodes.from_zero(cut.first_frame + cut.frames)
+    cut_in = timecodes.in_recording(cut.first_frame)
+    cut_out = timecodes.in_recording(cut.first_frame + cut.frames)
     join = timecodes.from_zero(cut.first_frame - frames_cut)
     csv.add("{index + 1},{cut_in},{cut_out},{join},")
     csv.add("{cut.first_frame},{cut.frames},{cut.first_sample},{cut.samples}\n")

@@ -12,7 +12,7 @@ fn two_cuts() -> CutList {
 }
 
 test "the cut list places each cut in the original, and its join in the result" {
-  expect cut_list_csv(two_cuts()).lines() == [
+  expect cut_list_csv(two_cuts(), Timecodes(pal.frame_rate)).lines() == [
     "cut,in,out,join,first_frame,frames,first_sample,samples",
     "1,00:00:04:10,00:00:04:15,00:00:04:10,110,5,211200,9600",
     "2,00:01:00:10,00:01:01:15,00:01:00:05,1510,30,2899200,57600",
