@@ -43,10 +43,10 @@ be told from a pause, and may be cut unless they're on the cue sheet:
 | Exit code | Meaning |
 |-|-|
 | 0 | The result fits the slot. |
-| 1 | Both outputs were written, but the result is still too long. |
+| 1 | The outputs were written, but the result is still too long. |
 | 2 | An option, the cue sheet or the audio couldn't be used. The named outputs are as they were. |
 | 3 | An output couldn't be written. |
-| 4 | Both outputs were written, but a stream was a second or more short or long, or the audio ended inside a sample. |
+| 4 | The outputs were written, but a stream was a second or more short or long, or the audio ended inside a sample. |
 
 ## A file or a stream
 
@@ -71,10 +71,24 @@ Remove the frames from `in` up to, but not including, `out`. Those are in the or
 so work from the last cut back. `join` is where the cut falls in the result. Everything counts from
 zero, and at 29.97 and 59.94 the timecode is drop-frame.
 
-`--start-timecode HH:MM:SS:FF` is the camera's timecode at the first frame. It shifts the times in
-the recording, which then wrap to zero at midnight. Times in the result, frame and sample numbers
-and the cues still count from zero. At 29.97 and 59.94, write a semicolon before the frames if the
-camera counts drop-frame. With a colon, every timecode that's written is non-drop.
+## The picture's edit
+
+`--edl PATH` also writes the edit as CMX 3600, for an editing program to import. `-` is standard
+output, so long as the audio and the summary go elsewhere.
+
+    TITLE: TIGHTEN
+    FCM: NON-DROP FRAME
+
+    001  AX       V     C        00:00:00:00 00:00:02:10 00:00:00:00 00:00:02:10
+    002  AX       V     C        00:00:03:03 00:00:07:00 00:00:02:10 00:00:06:07
+
+Each event is a stretch that's kept, with its in and out in the recording, and then in the result.
+An out is the first frame that's not included. The last event ends with the audio's last whole frame.
+
+`--start-timecode HH:MM:SS:FF` is the camera's timecode at the first frame. In both lists it shifts
+the times in the recording, which then wrap to zero at midnight. Times in the result, frame and
+sample numbers and the cues still count from zero. At 29.97 and 59.94, write a semicolon before the
+frames if the camera counts drop-frame. With a colon, every timecode in both lists is non-drop.
 
 ## What's proved, and what's tested
 

@@ -4,6 +4,7 @@ import file_details
 import io
 import system
 import ./cues { Protection }
+import ./edl
 import ./elapsed { Elapsed, micros_per_second }
 import ./pcm
 import ./report
@@ -23,6 +24,7 @@ data Options {
   cues: cli.File,  // the cue sheet, with lines such as: 12:30 14:05 prayer
   cuts: cli.File,  // where to write the cut list, as CSV
   out: cli.FileOrDash?,  // where to write the audio, if not to standard output
+  edl: cli.FileOrDash?,  // where to write the picture's edit, as CMX 3600
   start_timecode: Text?,  // the camera's timecode at the first frame, with ;FF if it's drop-frame
   min_pause: Elapsed = Elapsed { micros: 500_000 },  // the least that's left of a pause
   margin: Margin = 6,  // how many decibels above the room's noise still count as a pause
@@ -37,6 +39,7 @@ Options is cli.Cli {
   slot as "--slot TIME",
   fps as "--fps RATE",
   out as "-o --out",
+  edl as "--edl PATH",
   start_timecode as "--start-timecode HH:MM:SS:FF",
   min_pause as "--min-pause TIME",
   margin as "--margin DB",
@@ -98,9 +101,15 @@ fn check_files(options: Options) {
   )
   check_apart(options.cuts.path(), input, "--cuts is the recording")
   check_apart(options.cuts.path(), options.cues.path(), "--cuts is the cue sheet")
-  check_apart(options.cuts.path(), out, "--cuts is where the audio goes")
-  if would_create_one_file(options.cuts.path(), out) {
-    fail Failure.bad_input("--cuts is where the audio goes")
+  check_outputs_apart(options.cuts.path(), out, "--cuts is where the audio goes")
+
+  if options.edl is some(named) {
+    edit_list: Path = named.path() else "/dev/stdout"
+    check_apart(edit_list, input, "--edl is the recording")
+    check_apart(edit_list, options.cues.path(), "--edl is the cue sheet")
+    check_outputs_apart(edit_list, out, "--edl is where the audio goes")
+    check_outputs_apart(edit_list, options.cuts.path(), "--edl is where the cut list goes")
+    check_apart(edit_list, "/dev/stderr", "--edl is where the summary goes, on standard error")
   }
 }
 
@@ -121,6 +130,11 @@ fn check_apart(output: Path, other: Path, complaint: Str) {
   if io.is_same_file(output, other) and not io.is_same_file(output, "/dev/null") {
     fail Failure.bad_input(complaint)
   }
+}
+
+fn check_outputs_apart(first: Path, second: Path, complaint: Str) {
+  check_apart(first, second, complaint)
+  if would_create_one_file(first, second) { fail Failure.bad_input(complaint) }
 }
 
 // The size of a regular file that's named as the audio. Anything else is a stream.
@@ -256,6 +270,22 @@ fn read_twice(
   outcome
 }
 
+// Saves what `fill` writes as the picture's edit, if one was asked for.
+fn save_edit<E>(
+  destination: cli.FileOrDash?,
+  fill: fn(fn([u8]) fails io.Error) fails E | io.Error,
+) {
+  named = destination else return fill(_ => {})
+  path = named.path()
+
+  // `save_or_print` would print to these too, but would exit with 141 at a closed pipe, and not 3.
+  if path is none or path?.display() is some("/dev/stdout" | "/dev/fd/1") {
+    fill(text => io.write_stdout(text))
+  } else {
+    io.save_or_print(path, fill)
+  }
+}
+
 fn run(options: Options, settings: Settings) -> Outcome {
   timecodes = options.timecodes()
   check_files(options) catch io.Error(e) { fail Failure.bad_input("{e}") }
@@ -267,18 +297,25 @@ fn run(options: Options, settings: Settings) -> Outcome {
   is_file = file_size(options.input?.path(), input) is not none
   var finished: Outcome? = none
 
-  // The cut list is opened first, so that a bad name is found before the stream is used up.
-  io.save_or_print(options.cuts.path(), write_cuts => {
-    io.save_or_print(options.out?.path(), write_audio => {
-      outcome = if is_file {
-        read_twice(edit input, settings, protection, write_audio)
-      } else {
-        stream(edit input, settings, protection, write_audio)
-      }
+  // The lists are opened first, so that a bad name is found before the stream is used up.
+  save_edit(options.edl, write_edit => {
+    io.save_or_print(options.cuts.path(), write_cuts => {
+      io.save_or_print(options.out?.path(), write_audio => {
+        outcome = if is_file {
+          read_twice(edit input, settings, protection, write_audio)
+        } else {
+          stream(edit input, settings, protection, write_audio)
+        }
 
-      write_cuts(report.cut_list_csv(outcome.list, timecodes))
-      finished = outcome
+        write_cuts(report.cut_list_csv(outcome.list, timecodes))
+        finished = outcome
+      })
     })
+
+    // This comes last, so that losing it can't cost the only copy of a stream's audio.
+    if finished is some(outcome) {
+      write_edit(edl.cmx_3600(outcome.list, outcome.input_samples, timecodes))
+    }
   }) catch io.Error(e) {
     fail Failure.write_failed("{e}")
   }

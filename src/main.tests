@@ -101,9 +101,23 @@ test "the camera's timecode shifts a cut's in and out past midnight, and nothing
   })
 }
 
+test "a stream's edit counts as the camera does, and ends with its real length" with scenarios {
+  (start, counting, times) = each(
+    ("10:00:59;28", "DROP FRAME", "10:00:59;28 10:01:02;00 00:00:00;00 00:00:02;00"),
+    ("10:00:59:28", "NON-DROP FRAME", "10:00:59:28 10:01:01:28 00:00:00:00 00:00:02:00"),
+  )
+  with_service(() => {
+    write_file("cues.txt", "")
+    options = "--fps 29.97 --running-time 2.5 --slot 3 --edl - --start-timecode {start}"
+    ran = tighten(options, by_turns([2020]))
+    expect ran.exit_code == 0
+    expect ran.stdout == "TITLE: TIGHTEN\nFCM: {counting}\n\n001  AX       V     C        {times}\n"
+  })
+}
+
 test "a timecode that doesn't exist is refused by the option's name" with scenarios {
   with_service(() => {
-    expect tighten("in.raw --fps 29.97 --start-timecode 10:01:00;00")
+    expect tighten("in.raw --fps 29.97 --start-timecode 10:01:00;00 --edl -")
       == refused("--start-timecode is a label that drop-frame timecode skips")
   })
 }
@@ -201,9 +215,9 @@ test "a stream that runs a second long is written, but exits with 4" with scenar
 
 // Runs over the last run's outputs. They have to stay if it's refused, and to be replaced if not.
 fn rerun(arguments: Str, input: [u8] = []) -> CommandResult {
-  outputs = ["out.raw", "cuts.csv"]
+  outputs = ["out.raw", "cuts.csv", "edit.edl"]
   for name in outputs { write_file(name, "the last run's") }
-  ran = tighten(arguments, input)
+  ran = tighten("--edl edit.edl {arguments}", input)
   for name in outputs {
     expect (read_file(name) == "the last run's") == (ran.exit_code == 2)
   }
@@ -238,6 +252,7 @@ test "every kind of refusal leaves the last run's outputs" with scenarios {
     "in.raw --cues missing.txt",
     "in.raw --cues unclear.txt",
     "in.raw --cuts out.raw",
+    "in.raw --cuts edit.edl",
     "in.raw --start-timecode 10:00:00",
   )
   with_service(() => {
@@ -302,6 +317,13 @@ test "writes no audio if the cut list can't be created" with scenarios {
   })
 }
 
+test "writes nothing else if the edit can't be created" with scenarios {
+  with_service(() => {
+    expect tighten("in.raw --edl nowhere/edit.edl").exit_code == 3
+    expect read_file_bytes("out.raw") is none and read_file("cuts.csv") is none
+  })
+}
+
 test "refuses an option that's out of range" with scenarios {
   option = each("--rate 0", "--channels 0", "--fps 0", "--slot 1:99", "--margin 41", "--format u8")
   with_service(() => { expect tighten("in.raw {option}").exit_code == 2 })
@@ -315,6 +337,16 @@ test "an output never replaces an input or the other output" with scenarios {
     expect tighten("in.raw --cuts cues.txt") == refused("--cuts is the cue sheet")
     expect tighten("in.raw --cuts ./out.raw") == refused("--cuts is where the audio goes")
     expect read_file_bytes("in.raw") == service()
+  })
+}
+
+test "the edit never replaces an input or another output" with scenarios {
+  with_service(() => {
+    expect tighten("in.raw --edl ./in.raw") == refused("--edl is the recording")
+    expect tighten("in.raw --edl cues.txt") == refused("--edl is the cue sheet")
+    expect tighten("in.raw --edl out.raw") == refused("--edl is where the audio goes")
+    expect tighten("in.raw --edl - -o -") == refused("--edl is where the audio goes")
+    expect tighten("in.raw --edl cuts.csv") == refused("--edl is where the cut list goes")
   })
 }
 
@@ -342,14 +374,18 @@ test "refuses a WAV file" with scenarios {
   })
 }
 
-test "whatever fails, no file is left half written, and success means both are there"
+test "whatever fails, no file is left half written, and success means all are there"
     with scenarios {
   with_service(() => {
-    expect tighten("in.raw -o good.raw --cuts good.csv").exit_code == 0
+    expect tighten("in.raw -o good.raw --cuts good.csv --edl good.edl").exit_code == 0
     var code = 0
-    simulate(() => { code = tighten("in.raw").exit_code })
+    simulate(() => { code = tighten("in.raw --edl edit.edl").exit_code })
 
-    for (name, good) in [("out.raw", "good.raw"), ("cuts.csv", "good.csv")] {
+    for (name, good) in [
+      ("out.raw", "good.raw"),
+      ("cuts.csv", "good.csv"),
+      ("edit.edl", "good.edl"),
+    ] {
       written = read_file_bytes(name)
       expect written == read_file_bytes(good) or (written is none and code != 0)
     }
@@ -361,11 +397,12 @@ fn broadcast(drawn: Service, plan: Plan) -> List<Cut> {
   var cuts = List<Cut>()
   scenarios.run(main, autostart: false, () => {
     write_file("cues.txt", drawn.cue_sheet())
+    options = "{drawn.options(plan)} --edl edit.edl"
     ran = match plan.source {
-      :stream => tighten(drawn.options(plan), drawn.audio())
+      :stream => tighten(options, drawn.audio())
       :file => {
         write_file("in.raw", drawn.audio())
-        tighten("in.raw {drawn.options(plan)}")
+        tighten("in.raw {options}")
       }
     }
 
@@ -380,6 +417,7 @@ fn broadcast(drawn: Service, plan: Plan) -> List<Cut> {
     drawn.check_cuts(plan, cuts)
     drawn.check_pauses(plan, output, cuts)
     drawn.check_edit(output, cuts)
+    drawn.check_picture(read_file("edit.edl") else panic("no edit"), cuts)
     drawn.check_report(plan, output, ran.stderr, ran.exit_code)
   })
 

@@ -185,6 +185,29 @@ pub fn Service.check_edit(self, output: [u8], cuts: [Cut]) {
   expect actual == edited
 }
 
+// Plays the picture's edit. It has to show each whole frame that isn't cut, in order and with no
+// gap.
+pub fn Service.check_picture(self, edl: Str, cuts: [Cut]) {
+  var shown = List<Int>()
+  for index, line in edl.lines()[3..] {
+    fields = line.words().list()
+    [start, end, at, until] =
+      fields[4..].map(timecode => @frame_at(timecode)) else panic("bad event")
+    expect number(fields[0]) == index + 1 and start < end and at == shown.size
+    shown.append(List.filled_by(end - start, offset => start + offset))
+    expect until == shown.size
+  }
+
+  (per_frame, per_sample) = @frame_fraction()
+  var kept = List<Int>(), frame = 0
+  while (frame + 1) * per_frame / per_sample <= @length() {
+    if not cuts.any(cut => 0 <= frame - cut.first_frame < cut.frames) { kept.push(frame) }
+    frame += 1
+  }
+
+  expect shown == kept
+}
+
 fn Service.values(self, audio: [u8]) -> List<Int> {
   List.filled_by(audio.size / @studio.encoding.bytes, at => @studio.encoding.value(audio, at))
 }

@@ -76,6 +76,13 @@ pub fn Timebase.frames_covering(self, samples: Size) -> Size {
   (samples * @period_frames()).ceil_div(@period_samples())
 }
 
+// How many frames end within this many samples.
+pub fn Timebase.whole_frames_in(self, samples: Size) -> Size {
+  claim @start_of(result) <= samples < @start_of(result + 1)
+
+  @frames_covering(samples + 1) - 1
+}
+
 pub fn Timebase.sample_at(self, time: Elapsed, rounding: Round) -> Size {
   time.micros.mul_div(@sample_rate, micros_per_second, rounding)
     else panic("a time has fewer samples than microseconds")

@@ -17,6 +17,7 @@ test "at 29.97, five frames are 8,008 samples" {
   expect [0, 1, 2, 3, 4, 5].map(frames => ntsc.samples_in(frames))
     == [0, 1601, 3203, 4804, 6406, 8008]
   expect ntsc.frames_covering(8008) == 5 and ntsc.frames_covering(8009) == 6
+  expect [1600, 1601, 8007, 8008].map(samples => ntsc.whole_frames_in(samples)) == [0, 1, 4, 5]
 }
 
 test "a time between two samples is rounded as asked" {

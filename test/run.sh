@@ -49,3 +49,21 @@ tighten <(cat in.raw) --cues <(cat cues.txt) --cuts >(cat > /dev/null) --out >(w
 code=0
 tighten in.raw > out.raw 2>&1 || code=$?
 test "$code" -eq 2
+
+# Nor can the edit share a standard stream with the summary or another output.
+tighten in.raw --out out.raw --edl - | grep -q '^002 .* 00:00:08:00$'
+expect_exit 2 tighten in.raw --edl - > out.raw
+expect_exit 2 tighten in.raw --out out.raw --cuts /dev/stdout --edl - > edit.edl
+expect_exit 2 tighten in.raw --out out.raw --edl - > edit.edl 2>&1
+expect_exit 2 tighten in.raw --out out.raw --edl /dev/stderr 2> log
+expect_exit 2 tighten in.raw --out out.raw --edl log 2> log
+expect_exit 0 tighten in.raw --out /dev/null --edl /dev/null 2> /dev/null
+
+# An edit that can't be written exits with 3, even at a closed pipe, and the audio is still saved.
+exec 4> >(true)
+wait $!
+for name in - /dev/stdout /dev/fd/1; do
+  rm out.raw
+  expect_exit 3 tighten --out out.raw --edl $name < in.raw >&4
+  test "$(wc -c < out.raw)" -eq 1536000
+done

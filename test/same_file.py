@@ -10,7 +10,8 @@ from pathlib import Path
 RECORDING = bytes(4000)
 SHEET = b"0 0.1 silence\n"
 TIMES = "--rate 1000 --running-time 1 --slot 1 --fps 25"
-FILES = {"audio": "in.raw", "--cues": "cues.txt", "--out": "out.raw", "--cuts": "cuts.csv"}
+OUTPUTS = {"--out": "out.raw", "--cuts": "cuts.csv", "--edl": "edit.edl"}
+FILES = {"audio": "in.raw", "--cues": "cues.txt"} | OUTPUTS
 
 
 def link(target, at):
@@ -43,7 +44,7 @@ def check_names(output, other, spelling, outputs_exist):
     os.mkdir("folder")
     before = {"in.raw": RECORDING, "cues.txt": SHEET}
     if outputs_exist:
-        before |= {"out.raw": b"last week's audio", "cuts.csv": b"last week's cuts"}
+        before |= {name: f"last week's {name}".encode() for name in OUTPUTS.values()}
     for name, contents in before.items():
         Path(name).write_bytes(contents)
 
@@ -57,6 +58,7 @@ def check_names(output, other, spelling, outputs_exist):
     if output == other:
         assert Path(names["--out"]).read_bytes() == RECORDING, case
         assert Path(names["--cuts"]).read_bytes().startswith(b"cut,"), case
+        assert Path(names["--edl"]).read_bytes().startswith(b"TITLE:"), case
     else:
         after = {name: Path(name).read_bytes() for name in FILES.values() if os.path.exists(name)}
         assert after == before, case
@@ -77,7 +79,7 @@ def check_streams(out, stdout, stderr):
 
 
 top = os.getcwd()
-for choices in itertools.product(["--out", "--cuts"], FILES, SPELLINGS, [True, False]):
+for choices in itertools.product(OUTPUTS, FILES, SPELLINGS, [True, False]):
     os.chdir(tempfile.mkdtemp(dir=top))
     check_names(*choices)
 
