@@ -57,6 +57,7 @@ this:
   early pauses give more than their share.
 - It has to trust `--running-time`. If that's too long, more is cut than the slot needs, and if it's
   too short, the slot may be missed.
+- It can't know its longest pauses, so `--max-cuts` is refused.
 - Its length is only known at the end. A file that's a second or more from `--running-time` is
   refused, since a wrong `--rate`, `--channels` or `--format` puts every cue in the wrong place. A
   stream is written regardless, and exits with 4.
@@ -72,6 +73,17 @@ so work from the last cut back. `join` is where the cut falls in the result. Eve
 zero, and at 29.97 and 59.94 the timecode is drop-frame.
 
 ## The picture's edit
+
+To give the editor a few cuts, in a list that imports and has the camera's timecodes:
+
+    tmp/tighten service.raw --running-time 1:01:00 --slot 1:00:50 --fps 29.97 \
+      --cues cues.txt --cuts cuts.csv --out broadcast.raw \
+      --max-cuts 4 --edl picture.edl --start-timecode '10:00:00;00'
+
+Quote the semicolon, or the shell ends the command there. Each of the three options works alone too.
+
+`--max-cuts N` lets only the N pauses that can spare the most be cut, and the earlier of equal ones.
+They share the excess in proportion. The limit outranks the slot.
 
 `--edl PATH` also writes the edit as CMX 3600, for an editing program to import. `-` is standard
 output, so long as the audio and the summary go elsewhere.

@@ -6,6 +6,7 @@ import system
 import ./cues { Protection }
 import ./edl
 import ./elapsed { Elapsed, micros_per_second }
+import ./longest { MaxCuts }
 import ./pcm
 import ./report
 import ./room { Margin }
@@ -26,6 +27,7 @@ data Options {
   out: cli.FileOrDash?,  // where to write the audio, if not to standard output
   edl: cli.FileOrDash?,  // where to write the picture's edit, as CMX 3600
   start_timecode: Text?,  // the camera's timecode at the first frame, with ;FF if it's drop-frame
+  max_cuts: MaxCuts?,  // cut only the N longest pauses, if the audio is a file
   min_pause: Elapsed = Elapsed { micros: 500_000 },  // the least that's left of a pause
   margin: Margin = 6,  // how many decibels above the room's noise still count as a pause
   rate: SampleRate = 48_000,  // samples per second
@@ -55,6 +57,7 @@ spec fn is_nearest(samples: Int, time: Elapsed, rate: Int) -> Bool {
 
 fn Options.settings(self) -> Settings {
   claim result.timebase == Timebase { sample_rate: @rate, frame_rate: @fps }
+  claim result.max_cuts == @max_cuts
 
   // The minimum is never rounded down, and the other two lengths are right to half a sample.
   claim result.min_pause * micros_per_second >= @min_pause.micros * @rate
@@ -69,6 +72,7 @@ fn Options.settings(self) -> Settings {
     slot: timebase.sample_at(@slot, :half_up),
     min_pause: timebase.sample_at(@min_pause, :ceiling),
     margin: @margin,
+    max_cuts: @max_cuts,
   }
 }
 
@@ -144,6 +148,9 @@ fn file_size(path: Path?, input: io.Reader) -> Size? {
 
 fn open_audio(path: Path?, settings: Settings) -> io.Reader {
   var input = io.reader_or_stdin(path)
+  if settings.max_cuts is not none and file_size(path, input) is none {
+    fail Failure.bad_input("--max-cuts can't know a stream's longest pauses, so name the file")
+  }
 
   // A header would be taken for sound, and shift every sample after it.
   if input.fill(12) >= 12 and input.buffered()[8..].starts_with("WAVE") {
@@ -256,14 +263,14 @@ fn read_twice(
 
   first = stream(edit input, settings, protection, _ => {})
   _ = input.seek(0) catch e { fail Failure.bad_input("{e}") }
-  counted = Settings {
-    ..settings,
-    running_time: first.input_samples,
-    total_spare: first.spare_frames,
-  }
+  offers = settings.max_cuts.map(max_cuts => longest.choose(first.spares, max_cuts))
+  total_spare: Size = (offers else first.spares).sum()
+  counted = Settings { ..settings, running_time: first.input_samples, total_spare, offers }
 
   outcome = stream(edit input, counted, protection, write)
-  if outcome.spare_frames != first.spare_frames or outcome.input_samples != first.input_samples {
+  if outcome.spare_frames != total_spare
+      or outcome.input_samples != first.input_samples
+      or (offers is not none and outcome.spares != first.spares) {
     fail Failure.bad_input("the audio changed while it was being read")
   }
 

@@ -82,6 +82,95 @@ test "a file's pause with three times the spare time gives three times as much" 
   })
 }
 
+// At 25 frames a second, its pauses can spare 20, 10, 40 and 20 frames.
+fn with_four_pauses(scene: fn()) {
+  with_service(() => {
+    write_file("cues.txt", "")
+    write_file("in.raw", by_turns([1000, 1200, 1000, 800, 1000, 2000, 1000, 1200, 1000]))
+    scene()
+  })
+}
+
+const four_pauses = "in.raw --min-pause 0.4 --running-time 10.2"
+
+fn edit_of(events: [Str]) -> Text {
+  var text = "TITLE: TIGHTEN\nFCM: NON-DROP FRAME\n\n"
+  for index, times in events { text.add("00{index + 1}  AX       V     C        {times}\n") }
+  text
+}
+
+test "with two cuts, the longest pause and the earlier of the next two share the excess"
+    with scenarios {
+  with_four_pauses(() => {
+    ran = tighten("{four_pauses} --slot 9 --max-cuts 2 -o -")
+    expect ran.exit_code == 0 and ran.stderr.contains("30 frames in 2 cuts")
+    expect ran.stdout == by_turns([1000, 800, 1000, 800, 1000, 1200, 1000, 1200, 1000])
+  })
+}
+
+test "the three options work together, across midnight" with scenarios {
+  with_four_pauses(() => {
+    ran = tighten("{four_pauses} --slot 9 --max-cuts 2 --edl - --start-timecode 23:59:56:00")
+    expect ran.exit_code == 0
+    expect ran.stdout == edit_of([
+      "23:59:56:00 23:59:57:10 00:00:00:00 00:00:01:10",
+      "23:59:57:20 00:00:01:15 00:00:01:10 00:00:05:05",
+      "00:00:02:10 00:00:06:05 00:00:05:05 00:00:09:00",
+    ])
+    expect read_file("cuts.csv")
+      == "cut,in,out,join,first_frame,frames,first_sample,samples\n"
+        + "1,23:59:57:10,23:59:57:20,00:00:01:10,35,10,1400,400\n"
+        + "2,00:00:01:15,00:00:02:10,00:00:05:05,140,20,5600,800\n"
+  })
+}
+
+test "the limit on cuts outranks the slot" with scenarios {
+  with_four_pauses(() => {
+    ran = tighten("{four_pauses} --slot 7.4 --max-cuts 1 --edl -")
+    expect ran.exit_code == 1 and ran.stderr.contains("Couldn't save 0:00:01.200 (30 frames).")
+    expect ran.stdout == edit_of([
+      "00:00:00:00 00:00:05:05 00:00:00:00 00:00:05:05",
+      "00:00:06:20 00:00:10:05 00:00:05:05 00:00:08:15",
+    ])
+  })
+}
+
+test "a protected silence isn't among the longest pauses" with scenarios {
+  with_four_pauses(() => {
+    write_file("cues.txt", "0:05 0:07 silence\n")
+    ran = tighten("{four_pauses} --slot 9.56 --max-cuts 1 --edl -")
+    expect ran.exit_code == 0
+    expect ran.stdout == edit_of([
+      "00:00:00:00 00:00:01:07 00:00:00:00 00:00:01:07",
+      "00:00:01:23 00:00:10:05 00:00:01:07 00:00:09:14",
+    ])
+  })
+}
+
+test "a closing pause is cut only if it's among the longest" with scenarios {
+  (closing, kept) = each((1200, [1000, 400, 1000, 1200]), (1240, [1000, 1200, 1000, 400]))
+  with_four_pauses(() => {
+    write_file("in.raw", by_turns([1000, 1200, 1000, closing]))
+    expect tighten("{four_pauses} --running-time 4.4 --slot 1 --max-cuts 1").exit_code == 1
+    expect read_file("out.raw") == by_turns(kept)
+  })
+}
+
+test "the parts of a very long pause count separately" with scenarios {
+  with_four_pauses(() => {
+    write_file("in.raw", by_turns([1000, 130_000, 1000]))
+    ran = tighten("{four_pauses} --running-time 132 --slot 1 --max-cuts 2")
+    expect ran.stderr.contains("3,000 frames in 2 cuts")
+  })
+}
+
+test "a stream can't have a limit on cuts" with scenarios {
+  with_service(() => {
+    expect rerun("{each("", "-")} --max-cuts 2", service())
+      == refused("--max-cuts can't know a stream's longest pauses, so name the file")
+  })
+}
+
 test "a file that fits is unchanged, though its running time was overstated" with scenarios {
   with_service(() => {
     write_file("cues.txt", "")
@@ -141,6 +230,35 @@ test "a file that loses its pause between the two readings is refused" with scen
         // Both readings saw the same pause, or else neither saw one.
         expect (ran.exit_code, read_file_bytes("out.raw")?.size) is (0, some(12_000))
           | (1, some(14_000))
+      }
+    })
+  }
+
+  expect refusals > 0
+}
+
+test "a file whose longest pause changes between the two readings is refused" with scenarios {
+  var refusals = 0
+  for operation in 1..=40 {
+    with_four_pauses(() => {
+      // The chosen pause can spare as much as before, and so can all of them together.
+      changed = by_turns([1000, 440, 1000, 440, 1000, 2000, 1000, 2320, 1000])
+      (ran, _) = sim.pause_at_file_operation(
+        operation,
+        1m,
+        () => tighten("{four_pauses} --slot 1 --max-cuts 1"),
+        _ => write_file("in.raw", changed),
+      )
+
+      if ran == refused("the audio changed while it was being read") {
+        refusals += 1
+      } else {
+        // Both readings saw the recording as it was, or else as it became.
+        expect ran.exit_code == 1
+        expect [
+          by_turns([1000, 1200, 1000, 800, 1000, 400, 1000, 1200, 1000]),
+          by_turns([1000, 440, 1000, 440, 1000, 2000, 1000, 400, 1000]),
+        ].any(audio => read_file("out.raw") == audio)
       }
     })
   }
@@ -253,6 +371,8 @@ test "every kind of refusal leaves the last run's outputs" with scenarios {
     "in.raw --cues unclear.txt",
     "in.raw --cuts out.raw",
     "in.raw --cuts edit.edl",
+    "in.raw --max-cuts 0",
+    "--max-cuts 1",
     "in.raw --start-timecode 10:00:00",
   )
   with_service(() => {
@@ -325,7 +445,16 @@ test "writes nothing else if the edit can't be created" with scenarios {
 }
 
 test "refuses an option that's out of range" with scenarios {
-  option = each("--rate 0", "--channels 0", "--fps 0", "--slot 1:99", "--margin 41", "--format u8")
+  option = each(
+    "--rate 0",
+    "--channels 0",
+    "--fps 0",
+    "--slot 1:99",
+    "--margin 41",
+    "--format u8",
+    "--max-cuts -1",
+    "--max-cuts 1.5",
+  )
   with_service(() => { expect tighten("in.raw {option}").exit_code == 2 })
 }
 
@@ -501,6 +630,31 @@ test "a file's pauses share the excess in proportion, or else give all that they
   }
 
   drawn.check_shares(plan, spares, broadcast(drawn, plan))
+}
+
+type FewCuts = Int where 1 <= it <= 4
+
+test "with a limit on cuts, only the longest pauses share the excess" (
+  studio: Studio,
+  pauses: [PauseMs; 4],
+  parts: Parts,
+  demand: Demand,
+  max_cuts: FewCuts,
+) with scenarios {
+  var drawn = Service(studio, parts)
+  for pause in pauses {
+    drawn.play(:speech, 1000)
+    drawn.play(:room, pause)
+  }
+
+  no_slot = Plan { running_time: drawn.length(), slot: 0, min_pause: drawn.samples_in(500) }
+  spares = broadcast(drawn, no_slot)
+  excess = spares.sum(cut => cut.samples) * demand / 100
+  plan = Plan { ..no_slot, source: :file, slot: drawn.length() - excess, max_cuts }
+  ranked = spares.sorted_by(spare => (-spare.frames, spare.first_frame))
+  cuts = broadcast(drawn, plan)
+  expect cuts.size <= max_cuts
+  drawn.check_shares(plan, ranked.first_items(max_cuts), cuts)
 }
 
 fn expect_to_fit(drawn: Service, running_time: Int, excess: Int) {

@@ -26,7 +26,14 @@ pub data Studio {
 pub data Stretch { sound: Sound, start: Int, end: Int, is_protected: Bool }
 pub data Service { studio: Studio, stretches: List<Stretch> }
 pub type Source = stream | file
-pub data Plan { running_time: Int, slot: Int, min_pause: Int, source: Source = :stream }
+
+pub data Plan {
+  running_time: Int,
+  slot: Int,
+  min_pause: Int,
+  source: Source = :stream,
+  max_cuts: Int? = none,
+}
 
 // It opens with speech and a pause, so that the room is learned.
 pub fn Service.new(studio: Studio, parts: [Part] = []) -> Service {
@@ -75,6 +82,7 @@ pub fn Service.options(self, plan: Plan) -> Text {
   "--rate {@studio.rate} --fps {@studio.video.rate} --format {@studio.encoding.name}"
     + " --channels {@studio.channels} --running-time {@time(plan.running_time, :floor)}"
     + " --slot {@time(plan.slot, :floor)} --min-pause {@time(plan.min_pause, :floor)}"
+    + if plan.max_cuts is some(limit) { " --max-cuts {limit}" } else { "" }
 }
 
 // Reads the cut list, and checks that its timecodes name the same frames as its numbers.

@@ -2,6 +2,7 @@
 import ./cues { Protection, Span }
 import ./cuts { CutList, Pause, are_over_by }
 import ./lookahead { Lookahead }
+import ./longest { MaxCuts }
 import ./pacing { Pacer, Shares }
 import ./pcm { Format }
 import ./room { Margin, Room }
@@ -21,7 +22,9 @@ pub data Settings {
   slot: Size,
   min_pause: Size,
   margin: Margin,
-  total_spare: Size? = none,  // The frames that all the pauses can spare, if they've been counted.
+  max_cuts: MaxCuts? = none,
+  total_spare: Size? = none,   // The frames that all the pauses may give, if they've been counted.
+  offers: List<Size>? = none,  // What each of an Outcome's `spares` may give, under `max_cuts`.
 }
 
 // This is the fewest frames that bring the running time within the slot.
@@ -36,8 +39,9 @@ pub type Tightener {
   room: Room,
   lookahead: Lookahead,
   pacer: Pacer,
-  shares: Shares?,         // These take the pacer's place, if the pauses have been counted.
-  spare_frames: Size = 0,  // What the pauses that have ended could spare.
+  shares: Shares?,          // These take the pacer's place, if the pauses have been counted.
+  spares: List<Size> = [],  // What each pause that has ended could spare, unless that's nothing.
+  spare_frames: Size = 0,   // How much of that they were allowed to give.
   list: CutList,
   pause: Pause = Pause { first_frame: 0, frames: 0 },  // It ends where the next frame starts.
   pause_audio: List<u8> = [],
@@ -90,7 +94,8 @@ pub data Outcome {
   list: CutList,
   input_samples: Size,
   stray_bytes: Size,   // Those of an unfinished last sample, which is dropped.
-  spare_frames: Size,  // What all the pauses could spare.
+  spares: List<Size>,  // What each pause could spare, unless that's nothing.
+  spare_frames: Size,  // How much of that they were allowed to give.
   history: ProofOnly<History> = proof_only(History {}),
 }
 
@@ -108,7 +113,7 @@ pub spec fn Outcome.keeps_the_rules(self, settings: Settings, protection: Protec
     }
 }
 
-// The slot is met, or else the pauses have given all that they can spare.
+// The slot is met, or else the pauses have given all that they may.
 pub spec fn Outcome.fits_if_it_can(self, slot: Int) -> Bool {
   @input_samples - @list.samples <= slot or @list.frames == @spare_frames
 }
@@ -203,15 +208,27 @@ fn Tightener.pass_through(edit self, frame: [u8]) -> List<u8> {
   audio
 }
 
+// The most frames that the pause in progress may give. One that the first reading didn't see gives
+// none, and the file is refused at its end for having changed.
+fn Tightener.offer(self) -> Size {
+  spare = @list.spare_frames(@pause)
+  offers = @settings.offers else return spare
+  min(spare, offers.get(@spares.size) else 0)
+}
+
+fn record_spare(edit spares: List<Size>, spare: Size) {
+  if spare > 0 { spares.push(spare) }
+}
+
 // Returns the pause's audio, less its share of the excess.
 fn Tightener.end_pause(edit self) -> List<u8> {
   claim result.size + @withheld() == (old self).withheld()
   claim result == old @pause_audio or result.size >= @bytes_in(@settings.min_pause)
   claim @pause.frames == 0 and @pause.first_frame == old @pause.first_frame + old @pause.frames
   claim @history == (old @history).after(old @pause_audio, result)
-  claim @spare_frames == old @spare_frames + (old @list).spare_frames(old @pause)
+  claim @spare_frames == old @spare_frames + (old self).offer()
 
-  spare = @list.spare_frames(@pause)
+  spare = @offer()
   frames = if edit @shares is some(shares) {
     shares.allot(spare)
   } else {
@@ -220,6 +237,7 @@ fn Tightener.end_pause(edit self) -> List<u8> {
   }
 
   @spare_frames += spare
+  record_spare(edit @spares, @list.spare_frames(@pause))
   audio = shorten(edit @list, @pause, frames, @settings.format, @pause_audio, @history)
   @history = proof_only(@history.after(@pause_audio, audio))
   @pause = Pause { first_frame: @pause.first_frame + @pause.frames, frames: 0 }
@@ -284,8 +302,8 @@ pub fn Tightener.finish(take self, rest: [u8]) -> (List<u8>, Outcome) {
   claim result.1.history.was_quiet == old @history.was_quiet
   claim result.1.keeps_the_rules(old @settings, old @protection)
 
-  // A closing pause gives up what the real length needs, or else all that it can spare.
-  spec spare = (old @list).spare_frames(old @pause)
+  // A closing pause gives up what the real length needs, or else all that it may.
+  spec spare = (old self).offer()
   claim result.1.spare_frames == old @spare_frames + spare
   claim result.1.input_samples - result.1.list.samples <= old @settings.slot
     or result.1.list.frames == old @list.frames + spare
@@ -297,17 +315,21 @@ pub fn Tightener.finish(take self, rest: [u8]) -> (List<u8>, Outcome) {
   stray_bytes = rest.size % width
 
   // The real length is known now, and there's no later pause to share the excess with.
-  spare_frames = @spare_frames + @list.spare_frames(@pause)
-  frames = min(@list.spare_frames(@pause), @excess_frames(input_samples))
+  spare_frames = @spare_frames + @offer()
+  frames = min(@offer(), @excess_frames(input_samples))
   prove if @settings.running_time == input_samples and @settings.total_spare == spare_frames {
     frames == @excess_frames(input_samples) or @list.frames + frames == spare_frames
   }
 
+  record_spare(edit @spares, @list.spare_frames(@pause))
   var audio = shorten(edit @list, @pause, frames, @settings.format, @pause_audio, @history)
   tail = rest[..rest.size - stray_bytes]
   spec before_tail = @history.after(@pause_audio, audio)
   proof rules.keeping(@list, width, before_tail, tail)
   audio.extend(tail)
   history: ProofOnly<History> = proof_only(before_tail.after(tail, tail))
-  (audio, Outcome { list: @list, input_samples, stray_bytes, spare_frames, history })
+  (
+    audio,
+    Outcome { list: @list, input_samples, stray_bytes, spares: @spares, spare_frames, history },
+  )
 }
