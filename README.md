@@ -83,7 +83,9 @@ To give the editor a few cuts, in a list that imports and has the camera's timec
 Quote the semicolon, or the shell ends the command there. Each of the three options works alone too.
 
 `--max-cuts N` lets only the N pauses that can spare the most be cut, and the earlier of equal ones.
-They share the excess in proportion. The limit outranks the slot.
+They share the excess in proportion. The limit outranks the slot, so if it's too low, the summary
+says how much couldn't be saved. If a higher one would fit, it names the least, as in
+`It would fit with --max-cuts 7.`
 
 `--edl PATH` also writes the edit as CMX 3600, for an editing program to import. `-` is standard
 output, so long as the audio and the summary go elsewhere.

@@ -16,3 +16,16 @@ pub fn choose(spares: [Size], max_cuts: MaxCuts) -> List<Size> {
 
   offers
 }
+
+// The fewest cuts that can save this many frames, if any number can.
+pub fn cuts_needed(spares: [Size], frames: Size) -> Size? {
+  ranked = spares.sorted()
+  var cuts = 0, saved = 0
+  while saved < frames {
+    if cuts == ranked.size { return none }
+    cuts += 1
+    saved += ranked[ranked.size - cuts]
+  }
+
+  cuts
+}

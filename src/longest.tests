@@ -23,3 +23,10 @@ test "a pause is chosen just when fewer than the limit come ahead of it" (
     expect offers[index] == if ahead < limit { spare } else { 0 }
   }
 }
+
+test "the longest pauses are counted until they can spare enough" {
+  spares: List<Size> = [20, 10, 40, 20]
+  expect [1, 40, 41, 80, 81, 90, 91].map(frames => cuts_needed(spares, frames) else -1)
+    == [1, 1, 2, 3, 4, 4, -1]
+  expect cuts_needed([], 1) is none
+}

@@ -127,7 +127,10 @@ test "the three options work together, across midnight" with scenarios {
 test "the limit on cuts outranks the slot" with scenarios {
   with_four_pauses(() => {
     ran = tighten("{four_pauses} --slot 7.4 --max-cuts 1 --edl -")
-    expect ran.exit_code == 1 and ran.stderr.contains("Couldn't save 0:00:01.200 (30 frames).")
+    expect ran.exit_code == 1
+    expect ran.stderr.ends_with(
+      "Couldn't save 0:00:01.200 (30 frames).\nIt would fit with --max-cuts 3.\n"
+    )
     expect ran.stdout == edit_of([
       "00:00:00:00 00:00:05:05 00:00:00:00 00:00:05:05",
       "00:00:06:20 00:00:10:05 00:00:05:05 00:00:08:15",
@@ -521,9 +524,10 @@ test "whatever fails, no file is left half written, and success means all are th
   })
 }
 
-// Runs a drawn service through the command, checks every rule, and returns the cuts.
-fn broadcast(drawn: Service, plan: Plan) -> List<Cut> {
-  var cuts = List<Cut>()
+// Runs a drawn service through the command, checks every rule, and returns the cuts and the
+// summary.
+fn broadcast_with_summary(drawn: Service, plan: Plan) -> (List<Cut>, Text) {
+  var cuts = List<Cut>(), summary = ""
   scenarios.run(main, autostart: false, () => {
     write_file("cues.txt", drawn.cue_sheet())
     options = "{drawn.options(plan)} --edl edit.edl"
@@ -548,10 +552,13 @@ fn broadcast(drawn: Service, plan: Plan) -> List<Cut> {
     drawn.check_edit(output, cuts)
     drawn.check_picture(read_file("edit.edl") else panic("no edit"), cuts)
     drawn.check_report(plan, output, ran.stderr, ran.exit_code)
+    summary = ran.stderr
   })
 
-  cuts
+  (cuts, summary)
 }
+
+fn broadcast(drawn: Service, plan: Plan) -> List<Cut> { broadcast_with_summary(drawn, plan).0 }
 
 // How many milliseconds the stated running time is above the real one.
 type Misstatement = Int where -3000 <= it <= 3000
@@ -634,7 +641,7 @@ test "a file's pauses share the excess in proportion, or else give all that they
 
 type FewCuts = Int where 1 <= it <= 4
 
-test "with a limit on cuts, only the longest pauses share the excess" (
+test "with a limit on cuts, only the longest pauses share the excess, and a miss says what fits" (
   studio: Studio,
   pauses: [PauseMs; 4],
   parts: Parts,
@@ -649,12 +656,21 @@ test "with a limit on cuts, only the longest pauses share the excess" (
 
   no_slot = Plan { running_time: drawn.length(), slot: 0, min_pause: drawn.samples_in(500) }
   spares = broadcast(drawn, no_slot)
-  excess = spares.sum(cut => cut.samples) * demand / 100
+  most = spares.sum(cut => cut.samples)
+  excess = most * demand / 100
   plan = Plan { ..no_slot, source: :file, slot: drawn.length() - excess, max_cuts }
   ranked = spares.sorted_by(spare => (-spare.frames, spare.first_frame))
-  cuts = broadcast(drawn, plan)
+  (cuts, summary) = broadcast_with_summary(drawn, plan)
   expect cuts.size <= max_cuts
   drawn.check_shares(plan, ranked.first_items(max_cuts), cuts)
+
+  (_, advised) = summary.cut_text("It would fit with --max-cuts ")
+  expect (advised is not none) == (cuts.sum(cut => cut.samples) < excess <= most)
+  if advised is some(rest) {
+    limit = rest.trim_suffix(".\n").to_int() else panic("expected a limit")
+    expect broadcast(drawn, Plan { ..plan, max_cuts: limit }).sum(cut => cut.samples) >= excess
+    expect broadcast(drawn, Plan { ..plan, max_cuts: limit - 1 }).sum(cut => cut.samples) < excess
+  }
 }
 
 fn expect_to_fit(drawn: Service, running_time: Int, excess: Int) {

@@ -1,6 +1,7 @@
 // What people read: the video editor's cut list, and the operator's summary.
 import ./cuts { CutList }
 import ./elapsed { clock_text }
+import ./longest { cuts_needed }
 import ./tightener { Outcome, Settings }
 import ./timebase { Timebase }
 import ./timecode { Timecodes }
@@ -91,6 +92,10 @@ pub fn summary(settings: Settings, outcome: Outcome) -> Text {
   }
 
   lines.push(fit_line(timebase, outcome.output_samples() - settings.slot))
+  if limit_that_fits(settings, outcome) is some(limit) {
+    lines.push("It would fit with --max-cuts {limit}.")
+  }
+
   if verdict(settings, outcome) is :ended_early {
     lines.push("The recording seems to have broken off, so the result may be incomplete.")
   }
@@ -100,6 +105,14 @@ pub fn summary(settings: Settings, outcome: Outcome) -> Text {
   }
 
   lines.join("\n")
+}
+
+// The least limit on cuts that would meet the slot, if the one that was given is too low.
+fn limit_that_fits(settings: Settings, outcome: Outcome) -> Size? {
+  max_cuts = try settings.max_cuts
+  excess = settings.timebase.frames_covering(max(outcome.input_samples - settings.slot, 0))
+  needed = try cuts_needed(outcome.spares, excess)
+  if needed > max_cuts { needed } else { none }
 }
 
 fn fit_line(timebase: Timebase, overrun: Int) -> Text {

@@ -44,6 +44,14 @@ test "the summary says how much couldn't be saved" {
   ]
 }
 
+test "a miss names the least limit on cuts that would fit, as it has to be typed" {
+  limited = Settings { ..planned, slot: 0, max_cuts: 2 }
+  outcome = Outcome { ..outcome_of(4_800_000), spares: List.filled(1300, 2) }
+  expect summary(limited, outcome).ends_with("frames).\nIt would fit with --max-cuts 1250.")
+  expect summary(Settings { ..limited, max_cuts: none }, outcome).ends_with("frames).")
+  expect summary(limited, Outcome { ..outcome, spares: List.filled(1249, 2) }).ends_with("frames).")
+}
+
 test "an exact fit passes, and one sample more is reported" {
   settings = Settings { ..planned, slot: 4_732_800 }
   expect verdict(settings, outcome_of(4_800_000)) == :fits
