@@ -122,10 +122,12 @@ Proved of every run that finishes (src/rules.stet and src/cuts.stet have the exa
 - A file meets its slot, or else the cuts take all the spare time that was counted in its pauses.
   That both readings count the same is checked on every run.
 - A pause that ends the recording gives up what the real length needs, or all that it can spare.
+- The picture's edit shows every whole frame that isn't in a listed cut, once and in order, and no
+  other. Its events follow each other with no gap, each earlier by just the cuts before it.
 - A result that's longer than the slot is never judged to fit, and audio that's a second or more
   from its running time is always flagged.
 
-The proofs stop at the cut list's numbers, before they're written as text, and at the calls that
+The proofs stop at the two lists' numbers, before they're written as text, and at the calls that
 read and write files. They suppose that the recording doesn't change while it's read. Turning the
 options' times into samples, the cue sheet, the stream, the file and the verdict each have a proof,
 but handing one's result to the next, in `main` and `run`, is only tested. No claim rules out a
@@ -145,10 +147,10 @@ Only tested:
 - How long a frame is at each frame rate, which the proofs take from the code.
 - Reading a time or an option, that a good cue sheet is accepted, and that nothing else is protected.
   That an unclear time or a second cue on a line is refused.
-- The text of the cut list, its timecodes, the summary with the time that couldn't be saved, and
-  the exit code.
+- The text of the two lists, their timecodes with the camera's start, the summary with the time that
+  couldn't be saved, and the exit code. That the edit is given the audio's real length.
 - Saving the files, through kills, power cuts and a failing disk, and that no output spoils an input
-  or the other output.
+  or another output.
 
 Generated services go through the whole command, with a cue sheet and a running time that may be
 up to three seconds out, and their audio is compared with an edit that's made from the written cut
@@ -156,4 +158,5 @@ list. They run as files and as streams, and so does a 61-minute service that goe
 program. All of the sound is synthetic.
 
 Checked at run time: that a cut asks for no more than its pause can spare, that the audio is read
-from its start, and that no index or arithmetic goes out of range.
+from its start, that a whole frame follows the edit's last cut, and that no index or arithmetic goes
+out of range.
