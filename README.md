@@ -106,7 +106,8 @@ frames if the camera counts drop-frame. With a colon, every timecode in both lis
 
 ## What's proved, and what's tested
 
-Proved of every run that finishes (src/rules.stet and src/cuts.stet have the exact terms):
+Proved of every run that finishes (rules.stet, cuts.stet, longest.stet and edl.stet in src/ have the
+exact terms):
 - The audio that's written is the whole recording, in order, without the listed cuts. Each byte is
   earlier by just the cuts before it. Only a fade may differ, which takes at most 10 ms after a
   join and stays inside its pause. An unfinished last sample is dropped.
@@ -120,8 +121,11 @@ Proved of every run that finishes (src/rules.stet and src/cuts.stet have the exa
 - With one frame fewer cut, the slot would be missed. A file goes by its real length. A stream goes
   by that or the stated running time, whichever is longer.
 - A file meets its slot, or else the cuts take all the spare time that was counted in its pauses.
-  That both readings count the same is checked on every run.
-- A pause that ends the recording gives up what the real length needs, or all that it can spare.
+  With `--max-cuts`, there are never more cuts than that, and the slot is met unless no way of
+  making that many cuts in the counted pauses could meet it. That both readings count the same is
+  checked on every run.
+- A pause that ends the recording gives up what the real length needs, or all that it can spare,
+  unless `--max-cuts` leaves it out.
 - The picture's edit shows every whole frame that isn't in a listed cut, once and in order, and no
   other. Its events follow each other with no gap, each earlier by just the cuts before it.
 - A result that's longer than the slot is never judged to fit, and audio that's a second or more
@@ -137,6 +141,9 @@ Only tested:
 - Telling a pause from speech, on every channel, and that a file has the same pauses as a stream.
 - Sharing the excess in proportion. For a file, the arithmetic of a share is proved to be within a
   frame, but that each pause's cut is that share isn't.
+- That the earlier of equal pauses is chosen, and that a stream is refused `--max-cuts`.
+- The limit that a miss advises. Finding the fewest cuts that can save a number of frames is
+  proved, but working out that number for the summary isn't.
 - That a stream meets its slot: by a long pause just before the closing hymn, and by a sermon whose
   pauses are spread through it and have twice the spare time that's needed. It can miss a tighter
   slot, or an easy one if most of the spare time comes early.

@@ -218,6 +218,10 @@ fn stream(
     if succeeds and io.holds(input.name, contents) { took_all_of(contents, result, settings) }
   }
 
+  claim if succeeds {
+    settings.allows(result.spares, result.spare_frames, result.list.cuts.size)
+  }
+
   spec name = input.name
   var tightener = Tightener(settings, protection)
   var sent: ProofOnly<List<u8>> = proof_only([])
@@ -254,11 +258,23 @@ fn read_twice(
     if succeeds and io.holds(input.name, contents) { took_all_of(contents, result, settings) }
   }
 
-  // Whatever running time was stated, the slot is met or else every pause has given all it can, and
+  // Whatever running time was stated, the slot is met or else every pause has given all it may, and
   // no frame goes that the real length doesn't need.
   claim if succeeds {
     result.fits_if_it_can(settings.slot)
       and cuts_no_more_than_needed(result.list, result.input_samples, settings.slot)
+  }
+
+  // That's all it can spare, unless the cuts are limited. Then there are never too many, and the
+  // slot is missed only if no way of making that many could have saved more.
+  claim if succeeds {
+    if settings.max_cuts is some(max_cuts) {
+      result.list.cuts.size <= max_cuts
+        and (result.input_samples - result.list.samples <= settings.slot
+          or longest.saves_at_most(result.spares, max_cuts, result.list.frames))
+    } else {
+      result.spare_frames == result.spares.sum()
+    }
   }
 
   first = stream(edit input, settings, protection, _ => {})

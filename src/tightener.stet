@@ -33,6 +33,12 @@ spec fn Settings.has_excess(self, frames: Int) -> Bool {
     and every fewer in 0..frames { @running_time - @timebase.start_of(fewer) > @slot }
 }
 
+// Pauses with these `spares` may give this many frames between them, in this many cuts.
+pub spec fn Settings.allows(self, spares: [Size], frames: Int, cuts: Int) -> Bool {
+  offers = @offers else return frames == spares.sum()
+  cuts <= offers[..min(spares.size, offers.size)].count(offer => offer > 0)
+}
+
 pub type Tightener {
   pub readonly settings: Settings,
   pub readonly protection: Protection,
@@ -72,6 +78,9 @@ pub type Tightener {
       and shares.spare_heard == @spare_frames
       and shares.given == @list.frames
   }
+
+  // Every pause may give all it can spare, or else only those that have an offer are cut.
+  claim @settings.allows(@spares, @spare_frames, @list.cuts.size)
 
   // What has been returned is all that came before the pause, without the listed cuts.
   claim @history.input.size == @bytes_in(@pause.start(@list.timebase))
@@ -301,6 +310,7 @@ pub fn Tightener.finish(take self, rest: [u8]) -> (List<u8>, Outcome) {
   claim result.1.history.output == (old self).output() + result.0
   claim result.1.history.was_quiet == old @history.was_quiet
   claim result.1.keeps_the_rules(old @settings, old @protection)
+  claim (old @settings).allows(result.1.spares, result.1.spare_frames, result.1.list.cuts.size)
 
   // A closing pause gives up what the real length needs, or else all that it may.
   spec spare = (old self).offer()
