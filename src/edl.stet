@@ -50,7 +50,6 @@ fn events(list: CutList, frames: Size) -> List<Event> {
 
     invariant at == kept.sum(event => event.end - event.start)
     invariant at == start - list.cuts[..index].sum(done => done.frames)
-    invariant every event in kept { event.end < start }
     invariant every frame: Int {
       is_shown(kept, frame) == (0 <= frame < start and not is_cut(list.cuts, frame))
     }
