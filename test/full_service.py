@@ -1,6 +1,6 @@
 #!/usr/bin/env python3
 """Runs a 61-minute stereo service through the built program, as a stream and as a file, and checks
-every byte of the results."""
+every byte of the results. Then checks the picture's edit of a few cuts, across midnight."""
 import csv
 import math
 import os
@@ -102,6 +102,35 @@ def check_run(source, parts, length):
     assert process.wait() == 0
 
 
+def frame_at(timecode):
+    hours, minutes, seconds, frames = map(int, timecode.replace(";", ":").split(":"))
+    minutes += 60 * hours
+    return (60 * minutes + seconds) * 30 + frames - 2 * (minutes - minutes // 10)
+
+
+def check_few_cuts(source, length):
+    """Ten seconds are 300 frames, which four cuts can save."""
+    command = [os.environ["PROGRAM"], source, "--running-time", f"{length / RATE:.6f}"]
+    command += ["--slot", f"{length / RATE - 10:.6f}", "--fps", "29.97", "--cues", "cues.txt"]
+    command += ["--cuts", "cuts.csv", "--out", "/dev/null"]
+    command += ["--max-cuts", "4", "--edl", "-", "--start-timecode", "23:30:00;00"]
+    events = subprocess.check_output(command, text=True).splitlines()[3:]
+    with open("cuts.csv") as rows:
+        cuts = [(int(row["first_frame"]), int(row["frames"])) for row in csv.DictReader(rows)]
+    assert len(cuts) == 4 and sum(frames for _, frames in cuts) == 300
+
+    shown = []
+    for event in events:
+        start, end, at, until = map(frame_at, event.split()[4:])
+        start, end = ((frame - frame_at("23:30:00;00")) % frame_at("24:00:00;00") for frame in (start, end))
+        assert at == len(shown) and until - at == end - start
+        shown += range(start, end)
+
+    gone = {first + offset for first, frames in cuts for offset in range(frames)}
+    assert shown == [frame for frame in range(int(length / FRAME)) if frame not in gone]
+    assert events[-1].split()[5] == "00:30:59;28"  # The service has 109,690 whole frames.
+
+
 def main():
     with open("cues.txt", "w") as sheet:
         sheet.writelines(f"{since} {until} {kind}\n" for since, until, kind in CUES)
@@ -112,6 +141,7 @@ def main():
         recording.writelines(audio for _, _, audio in parts)
         recording.flush()
         check_run(recording.name, parts, length)
+        check_few_cuts(recording.name, length)
 
     peak_kb = resource.getrusage(resource.RUSAGE_CHILDREN).ru_maxrss
     assert peak_kb < 100_000, f"700 MB of audio took {peak_kb} KB of memory"
