@@ -220,9 +220,18 @@ fn Tightener.pass_through(edit self, frame: [u8]) -> List<u8> {
 // The most frames that the pause in progress may give. One that the first reading didn't see gives
 // none, and the file is refused at its end for having changed.
 fn Tightener.offer(self) -> Size {
+  claim result <= @list.spare_frames(@pause)
+  claim if @settings.offers is none { result == @list.spare_frames(@pause) }
+
   spare = @list.spare_frames(@pause)
   offers = @settings.offers else return spare
   min(spare, offers.get(@spares.size) else 0)
+}
+
+// What each pause so far can spare, with the one in progress.
+spec fn Tightener.all_spares(self) -> [Size] {
+  spare = @list.spare_frames(@pause)
+  if spare > 0 { @spares + [spare] } else { @spares }
 }
 
 fn record_spare(edit spares: List<Size>, spare: Size) {
@@ -236,6 +245,7 @@ fn Tightener.end_pause(edit self) -> List<u8> {
   claim @pause.frames == 0 and @pause.first_frame == old @pause.first_frame + old @pause.frames
   claim @history == (old @history).after(old @pause_audio, result)
   claim @spare_frames == old @spare_frames + (old self).offer()
+  claim @spares == (old self).all_spares()
 
   spare = @offer()
   frames = if edit @shares is some(shares) {
@@ -311,6 +321,7 @@ pub fn Tightener.finish(take self, rest: [u8]) -> (List<u8>, Outcome) {
   claim result.1.history.was_quiet == old @history.was_quiet
   claim result.1.keeps_the_rules(old @settings, old @protection)
   claim (old @settings).allows(result.1.spares, result.1.spare_frames, result.1.list.cuts.size)
+  claim result.1.spares == (old self).all_spares()
 
   // A closing pause gives up what the real length needs, or else all that it may.
   spec spare = (old self).offer()
