@@ -336,7 +336,7 @@ fn run(options: Options, settings: Settings) -> Outcome {
     })
 
     // This comes last, so that losing it can't cost the only copy of a stream's audio.
-    if finished is some(outcome) {
+    if options.edl is not none and finished is some(outcome) {
       write_edit(edl.cmx_3600(outcome.list, outcome.input_samples, timecodes))
     }
   }) catch io.Error(e) {
