@@ -69,8 +69,8 @@ this:
     2,00:04:11;29,00:04:15;24,00:04:11;15,7551,115,12093681,184184
 
 Remove the frames from `in` up to, but not including, `out`. Those are in the original recording,
-so work from the last cut back. `join` is where the cut falls in the result. Everything counts from
-zero, and at 29.97 and 59.94 the timecode is drop-frame.
+so work from the last cut back. `join` is where the cut falls in the result. Without
+`--start-timecode`, everything counts from zero, and at 29.97 and 59.94 the timecode is drop-frame.
 
 ## The picture's edit
 
@@ -97,7 +97,8 @@ output, so long as the audio and the summary go elsewhere.
     002  AX       V     C        00:00:03:03 00:00:07:00 00:00:02:10 00:00:06:07
 
 Each event is a stretch that's kept, with its in and out in the recording, and then in the result.
-An out is the first frame that's not included. The last event ends with the audio's last whole frame.
+An out is the first frame that's not included. The last event ends with the audio's last whole
+frame.
 
 `--start-timecode HH:MM:SS:FF` is the camera's timecode at the first frame. In both lists it shifts
 the times in the recording, which then wrap to zero at midnight. Times in the result, frame and
@@ -120,9 +121,9 @@ exact terms):
   unprotected frames that were all judged quiet. Whether that judgment is right is only tested.
 - With one frame fewer cut, the slot would be missed. A file goes by its real length. A stream goes
   by that or the stated running time, whichever is longer.
-- A file meets its slot, or else the cuts take all the spare time that was counted in its pauses.
-  With `--max-cuts`, there are never more cuts than that, and the slot is met unless no way of
-  making that many cuts in the counted pauses could meet it. That both readings count the same is
+- Without `--max-cuts`, a file meets its slot, or else the cuts take all the spare time that was
+  counted in its pauses. With it, there are never more cuts than the limit, and the slot is met
+  whenever that many cuts in the counted pauses could meet it. That both readings count the same is
   checked on every run.
 - A pause that ends the recording gives up what the real length needs, or all that it can spare,
   unless `--max-cuts` leaves it out.
@@ -141,7 +142,8 @@ Only tested:
 - Telling a pause from speech, on every channel, and that a file has the same pauses as a stream.
 - Sharing the excess in proportion. For a file, the arithmetic of a share is proved to be within a
   frame, but that each pause's cut is that share isn't.
-- That the earlier of equal pauses is chosen, and that a stream is refused `--max-cuts`.
+- Which pauses `--max-cuts` cuts: the longest, and the earlier of equal ones. That it refuses a
+  stream.
 - The limit that a miss advises. Finding the fewest cuts that can save a number of frames is
   proved, but working out that number for the summary isn't.
 - That a stream meets its slot: by a long pause just before the closing hymn, and by a sermon whose
