@@ -1,8 +1,10 @@
 # Notes
 
 ## Open questions
-- Should `--edl -` be let through at a terminal? The summary goes there too, so it's refused, as the
-  ticket's words ask. It works once standard output or standard error is redirected.
+- May `--fade-out` fade a protected passage, such as a closing hymn? The ticket fades all of the
+  last N samples, but it doesn't lift rule 1, so protected samples are left as they are. A result
+  that ends inside a cue then still ends at full level, and the level steps where a cue starts or
+  ends inside the fade. To fade a hymn today, end its cue before the fade starts.
 
 ## Rules that must always hold
 1. A prayer, a hymn or an intentional silence comes through sample for sample.
@@ -19,6 +21,9 @@
 10. There are never more cuts than `--max-cuts`, even if the slot is missed.
 11. The picture's edit keeps every whole frame that isn't in a listed cut, once and in order, and no
     other.
+12. The fade-out changes neither the result's length nor any cut, so the picture stays in step.
+13. The fade-out changes nothing before the result's last N samples, where N is its length, and makes
+    no sample louder.
 
 ## Other rules
 - A *file* is a regular file that's named as the audio, even through a link such as /dev/stdin.
@@ -38,6 +43,10 @@
   the real length needs, as far as it can. The summary uses the real length.
 - A cut is in the middle of its pause, and is joined by a 10 ms linear crossfade inside the pause.
   At least two frames of a pause stay, whatever the minimum is.
+- `--fade-out` is rounded to the nearest sample, half up, to give N. Of the result's last N samples,
+  one with k after it is multiplied by k/N and rounded toward zero, even if the result has fewer
+  than N. Protected samples stay as they are, but count toward k, and the summary says how long they
+  last. They don't change the exit code.
 - A pause with over a minute to spare is treated as several. Each keeps the minimum, and counts
   toward `--max-cuts`.
 - The room is the quietest fifth of a second in the last unprotected minute. Until both the room and
@@ -59,7 +68,8 @@
   An option's isn't. A title is refused if it has two times and a kind as consecutive words.
 - A WAV file is refused, as is audio on a standard stream that's a terminal. So is an output that
   is an input or another output, and audio or an edit that goes where standard error does, but any
-  of them may be /dev/null. An unfinished last sample is dropped and reported.
+  of them may be /dev/null. The edit may also share a terminal with the summary, by any name. An
+  unfinished last sample is dropped and reported.
 - Audio with no whole sample is refused. A stream that breaks off later is still written, since it
   may be the only copy.
 - Each named output is replaced whole or not at all: the audio, then the cut list, then the edit. So
