@@ -88,7 +88,8 @@ says how much couldn't be saved. If a higher one would fit, it names the least, 
 `It would fit with --max-cuts 7.`
 
 `--edl PATH` also writes the edit as CMX 3600, for an editing program to import. `-` is standard
-output, so long as the audio and the summary go elsewhere.
+output, so long as the audio goes elsewhere. It may share a terminal with the summary, but not a
+file or a pipe.
 
     TITLE: TIGHTEN
     FCM: NON-DROP FRAME

@@ -113,7 +113,11 @@ fn check_files(options: Options) {
     check_apart(edit_list, options.cues.path(), "--edl is the cue sheet")
     check_outputs_apart(edit_list, out, "--edl is where the audio goes")
     check_outputs_apart(edit_list, options.cuts.path(), "--edl is where the cut list goes")
-    check_apart(edit_list, "/dev/stderr", "--edl is where the summary goes, on standard error")
+
+    // Someone at a terminal can read both.
+    if not Terminal.is_terminal(:error) {
+      check_apart(edit_list, "/dev/stderr", "--edl is where the summary goes, on standard error")
+    }
   }
 }
 

@@ -55,6 +55,7 @@ tighten in.raw --out out.raw --edl - | grep -q '^002 .* 00:00:08:00$'
 expect_exit 2 tighten in.raw --edl - > out.raw
 expect_exit 2 tighten in.raw --out out.raw --cuts /dev/stdout --edl - > edit.edl
 expect_exit 2 tighten in.raw --out out.raw --edl - > edit.edl 2>&1
+expect_exit 2 tighten in.raw --out out.raw --edl - > >(cat > /dev/null) 2>&1
 expect_exit 2 tighten in.raw --out out.raw --edl /dev/stderr 2> log
 expect_exit 2 tighten in.raw --out out.raw --edl log 2> log
 expect_exit 0 tighten in.raw --out /dev/null --edl /dev/null 2> /dev/null

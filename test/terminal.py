@@ -21,3 +21,27 @@ for source, output in itertools.product(sources, outputs):
         assert ran.returncode == 0, case
     else:
         assert ran.returncode == 2 and b"terminal" in ran.stderr, case
+
+
+def show_edit(options):
+    """Returns the exit code, and what a terminal with all three standard streams shows."""
+    screen, streams = pty.openpty()
+    usual = "in.raw --rate 1000 --running-time 0.1 --slot 1 --fps 25 --cues /dev/null --cuts cuts.csv"
+    command = [os.environ["PROGRAM"], *f"{usual} {options}".split()]
+    ran = subprocess.run(command, stdin=streams, stdout=streams, stderr=streams, timeout=20)
+    os.write(streams, b"$")
+    shown = b""
+    while not shown.endswith(b"$"):
+        shown += os.read(screen, 4096)
+    return ran.returncode, shown.decode()
+
+
+# The edit may share a terminal with the summary, but still not with the cut list or the audio.
+for name in "-", "/dev/stdout", "/dev/stderr":
+    code, shown = show_edit(f"-o out.raw --edl {name}")
+    assert code == 0 and shown.startswith("TITLE: TIGHTEN"), shown
+    assert "00:00:00:02\r\nRecording" in shown and "fits the slot" in shown, shown
+
+for options in "-o out.raw --edl - --cuts /dev/stdout", "--edl -":
+    code, shown = show_edit(options)
+    assert code == 2 and "TITLE" not in shown, shown
