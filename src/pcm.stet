@@ -102,3 +102,15 @@ fn blend(from: Int, to: Int, step: Int, steps: Int) -> Int {
 
   from + (to - from) * step / steps
 }
+
+// Multiplies every channel of one sample by `part` / `whole`, and rounds toward zero.
+pub fn Format.scale(self, sample: [u8], part: Size, whole: Size) -> List<u8> {
+  require sample.size == @sample_bytes(), part < whole
+
+  var scaled = List<u8>()
+  for channel in 0..@channels {
+    @encoding.put(edit scaled, @encoding.value(sample, channel) * part / whole)
+  }
+
+  scaled
+}

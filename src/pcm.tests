@@ -46,3 +46,11 @@ test "a splice fades across the join, and less far if the audio ends" {
   expect mono.splice(audio, 1, 3, 2) == encode(:s16le, [1, 60, 30, 2])
   expect mono.splice(audio, 1, 5, 2) == encode(:s16le, [1, 46])
 }
+
+test "scaling keeps each channel's sign, even at full scale in the longest fade" {
+  encoding = each(Encoding.all)
+  most = encoding.full_scale()
+  sample = encode(encoding, [-most, most - 1, -1])
+  expect Format { encoding, channels: 3 }.scale(sample, 3_840_000, 7_680_000)
+    == encode(encoding, [-most / 2, most / 2 - 1, 0])
+}
