@@ -62,6 +62,17 @@ this:
   refused, since a wrong `--rate`, `--channels` or `--format` puts every cue in the wrong place. A
   stream is written regardless, and exits with 4.
 
+## Fading out
+
+If the recording stops abruptly, add `--fade-out 3` to fade the result's last three seconds evenly
+to silence. It may be up to 10 seconds, and the default of 0 is no fade. It counts back from the
+real end, after the cuts, and changes neither the length nor any cut. A stream's output falls up to
+that much further behind its input.
+
+**A passage on the cue sheet isn't faded,** since it has to come through sample for sample. The rest
+of the fade is the same, so the level steps where such a passage starts or ends. To fade a closing
+hymn, end its cue before the fade starts.
+
 ## The cut list
 
     cut,in,out,join,first_frame,frames,first_sample,samples

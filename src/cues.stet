@@ -1,4 +1,5 @@
 // The cue sheet, which marks the passages that mustn't be touched.
+import ./cuts { Cut }
 import ./elapsed { Elapsed, micros_per_second }
 import ./timebase { Timebase }
 
@@ -146,6 +147,16 @@ pub fn Protection.new(passages: [Span]) -> Protection {
   }
 
   Protection { passages: passages.sorted_by(passage => passage.start) }
+}
+
+// Where the passages are in the result. No cut is inside one, so each moves as a whole.
+pub fn Protection.after(self, cuts: [Cut]) -> Protection {
+  Protection(@passages.map(passage => passage.after(cuts)))
+}
+
+fn Span.after(self, cuts: [Cut]) -> Span {
+  saved = cuts.sum(cut => if cut.first_sample + cut.samples <= @start { cut.samples } else { 0 })
+  Span { start: @start - saved, end: @end - saved }
 }
 
 pub fn Protection.touches(self, span: Span) -> Bool {

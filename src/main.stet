@@ -6,6 +6,7 @@ import system
 import ./cues { Protection }
 import ./edl
 import ./elapsed { Elapsed, micros_per_second }
+import ./fade_out { Fade, Tail }
 import ./longest { MaxCuts }
 import ./pcm
 import ./report
@@ -14,6 +15,8 @@ import ./rules { cuts_no_more_than_needed }
 import ./tightener { Outcome, Settings, Tightener }
 import ./timebase { FrameRate, SampleRate, Timebase }
 import ./timecode { Timecodes }
+
+type FadeTime = Elapsed where it.micros <= 10 * micros_per_second, "can't be over 10 seconds"
 
 // Shortens the pauses in raw audio to meet a broadcast slot, and lists the cuts for the picture.
 // A TIME is written as 1:02:03.5, 58:30 or 0.5.
@@ -28,6 +31,7 @@ data Options {
   edl: cli.FileOrDash?,  // where to write the picture's edit, as CMX 3600
   start_timecode: Text?,  // the camera's timecode at the first frame, with ;FF if it's drop-frame
   max_cuts: MaxCuts?,  // cut only the N longest pauses, if the audio is a file
+  fade_out: FadeTime = Elapsed { micros: 0 },  // fade the end to silence (up to 10 s), sparing cues
   min_pause: Elapsed = Elapsed { micros: 500_000 },  // the least that's left of a pause
   margin: Margin = 6,  // how many decibels above the room's noise still count as a pause
   rate: SampleRate = 48_000,  // samples per second
@@ -43,6 +47,7 @@ Options is cli.Cli {
   out as "-o --out",
   edl as "--edl PATH",
   start_timecode as "--start-timecode HH:MM:SS:FF",
+  fade_out as "--fade-out TIME",
   min_pause as "--min-pause TIME",
   margin as "--margin DB",
   rate as "--rate HZ",
@@ -59,10 +64,11 @@ fn Options.settings(self) -> Settings {
   claim result.timebase == Timebase { sample_rate: @rate, frame_rate: @fps }
   claim result.max_cuts == @max_cuts
 
-  // The minimum is never rounded down, and the other two lengths are right to half a sample.
+  // The minimum is never rounded down, and the other lengths are right to half a sample.
   claim result.min_pause * micros_per_second >= @min_pause.micros * @rate
   claim is_nearest(result.running_time, @running_time, @rate)
   claim is_nearest(result.slot, @slot, @rate)
+  claim is_nearest(result.fade_out, @fade_out, @rate)
 
   timebase = Timebase { sample_rate: @rate, frame_rate: @fps }
   Settings {
@@ -72,6 +78,7 @@ fn Options.settings(self) -> Settings {
     slot: timebase.sample_at(@slot, :half_up),
     min_pause: timebase.sample_at(@min_pause, :ceiling),
     margin: @margin,
+    fade_out: timebase.sample_at(@fade_out, :half_up),
     max_cuts: @max_cuts,
   }
 }
@@ -228,6 +235,7 @@ fn stream(
 
   spec name = input.name
   var tightener = Tightener(settings, protection)
+  var tail = Tail(settings.fade_out * settings.format.sample_bytes())
   var sent: ProofOnly<List<u8>> = proof_only([])
   loop {
     invariant tightener.settings == settings and tightener.protection == protection
@@ -239,12 +247,21 @@ fn stream(
 
     size = tightener.next_frame_bytes()
     if fill(edit input, size + tightener.lookahead_bytes()) < size { break }
-    send(tightener.push(input.buffered()[..size], input.buffered()[size..]), edit sent, write)
+    ready = tightener.push(input.buffered()[..size], input.buffered()[size..])
+    send(tail.push(ready), edit sent, write)
     input.skip(size)
   }
 
   (audio, outcome) = tightener.finish(input.buffered())
-  send(audio, edit sent, write)
+  send(tail.push(audio), edit sent, write)
+  fade = Fade {
+    format: settings.format,
+    length: settings.fade_out,
+    end: outcome.output_samples(),
+    protection: protection.after(outcome.list.cuts),
+  }
+
+  send(fade.apply(tail.held()), edit sent, write)
   confirm_sent(sent, outcome)
   outcome
 }
@@ -281,7 +298,7 @@ fn read_twice(
     }
   }
 
-  first = stream(edit input, settings, protection, _ => {})
+  first = stream(edit input, Settings { ..settings, fade_out: 0 }, protection, _ => {})
   _ = input.seek(0) catch e { fail Failure.bad_input("{e}") }
   offers = settings.max_cuts.map(max_cuts => longest.choose(first.spares, max_cuts))
   total_spare: Size = (offers else first.spares).sum()

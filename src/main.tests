@@ -214,6 +214,123 @@ test "a timecode that doesn't exist is refused by the option's name" with scenar
   })
 }
 
+// The slot is one second, unless `options` has another.
+fn fade(audio: [u8], source: Source, options: Str, cue_sheet: Str = "") -> CommandResult {
+  write_file("cues.txt", cue_sheet)
+  write_file("in.raw", audio)
+  match source {
+    :file => tighten("in.raw --slot 1 {options}")
+    :stream => tighten("--slot 1 {options}", audio)
+  }
+}
+
+test "the end fades to silence, and a fade of 0 is none" with scenarios {
+  (time, ending) = each(
+    (
+      "0.02",
+      "rr66ff00ZZ**NN$$BB\u{1e}\u{1e}66\u{18}\u{18}**\u{12}\u{12}\u{1e}\u{1e}"
+        + "\u{c}\u{c}\u{12}\u{12}\u{6}\u{6}\u{6}\u{6}\0\0",
+    ),
+    ("0", "xx<<".repeat(10)),
+  )
+  with_service(() => {
+    ran = fade("xx<<".repeat(100), :file, "--running-time 0.2 --fade-out {time}")
+    expect ran.exit_code == 0 and ran.stderr.ends_with("The result fits the slot.\n")
+    expect read_file("out.raw") == "xx<<".repeat(90) + ending
+  })
+}
+
+test "a stream's fade counts back from its real end" with scenarios {
+  with_service(() => {
+    ran = fade("xx<<".repeat(200), :stream, "--running-time 0.9 --fade-out 0:00.01 -o -")
+    expect ran.exit_code == 0
+    expect ran.stdout == "xx<<".repeat(195) + "ll00TT$$<<\u{18}\u{18}$$\u{c}\u{c}\u{c}\u{c}\0\0"
+  })
+}
+
+// A click at each of these levels, with three silent samples before it.
+fn clicks(levels: [u8]) -> List<u8> { levels.flat_map(level => [0, 0, 0, 0, 0, 0, level, level]) }
+
+// The pause is cut from 400 samples to 80, so a fade of 240 reaches back across its join.
+fn clicks_with_pause() -> List<u8> { clicks([120; 100]) + clicks([0; 100]) + clicks([120; 20]) }
+
+const across_join = "--running-time 0.88 --slot 0.5 --min-pause 0.08 --fade-out 0.24"
+
+// This is a click's level in that fade, where the result's last click is number 139.
+fn faded_clicks(first: Int, end: Int) -> List<u8> {
+  clicks(List.filled_by(end - first, offset => u8(2 * (139 - first - offset))))
+}
+
+test "the fade covers the result's last samples, across a join" with scenarios {
+  with_service(() => {
+    ran = fade(clicks_with_pause(), :file, across_join)
+    expect ran.exit_code == 1 and ran.stderr.contains("Couldn't save 0:00:00.060")
+    expect read_file_bytes("out.raw")
+      == clicks([120; 80]) + faded_clicks(80, 100) + clicks([0; 20]) + faded_clicks(120, 140)
+  })
+}
+
+test "protected passages aren't faded, on either side of a join" with scenarios {
+  with_service(() => {
+    sheet = "0.840 0.860 prayer\n0.300 0.340 hymn\n"
+    expect fade(clicks_with_pause(), :file, across_join, sheet).exit_code == 1
+    expect read_file_bytes("out.raw")
+      == clicks([120; 85])
+        + faded_clicks(85, 100)
+        + clicks([0; 20])
+        + faded_clicks(120, 130)
+        + clicks([120; 5])
+        + faded_clicks(135, 140)
+  })
+}
+
+test "a result that ends in a hymn isn't faded" with scenarios {
+  with_service(() => {
+    audio = "xx<<".repeat(100)
+    ran = fade(audio, each(Source.all), "--running-time 0.2 --fade-out 0.1", "0.1 9 hymn")
+    expect ran.exit_code == 0 and read_file("out.raw") == audio
+  })
+}
+
+test "half a sample of fade rounds up, and each channel rounds toward zero" with scenarios {
+  with_service(() => {
+    start = "LLRR".repeat(38)
+    ran = fade(start + "äAALLRR", :file, "--running-time 0.04 --channels 2 --fade-out 0.0015")
+    expect ran.exit_code == 0
+    expect read_file_bytes("out.raw") == concat([start, [0x62, 0xd2, 0xa0, 0x20, 0, 0, 0, 0]])
+  })
+}
+
+test "a result that's shorter than the fade follows the same formula" with scenarios {
+  with_service(() => {
+    options = "--running-time 0.03 --channels 2 --format s24le --fade-out 0.06"
+    expect fade("xxx\0\0x".repeat(30), :stream, options).exit_code == 0
+    levels = List.filled_by(30, sample => u8(58 - 2 * sample))
+    expect read_file_bytes("out.raw")
+      == levels.flat_map(level => [level, level, level, 0, 0, level])
+  })
+}
+
+test "the longest fade leaves the pauses to be found as they were recorded" with scenarios {
+  with_service(() => {
+    options = "--running-time 6.2 --slot 5.4 --min-pause 0.4 --max-cuts 1 --edl - --fade-out 10"
+    ran = fade(by_turns([1000, 1200, 1000, 2000, 1000]), :file, options)
+    expect ran.exit_code == 0 and ran.stderr.contains("20 frames in 1 cut")
+    expect ran.stdout == edit_of([
+      "00:00:00:00 00:00:03:20 00:00:00:00 00:00:03:20",
+      "00:00:04:15 00:00:06:05 00:00:03:20 00:00:05:10",
+    ])
+  })
+}
+
+test "a fade that's too long or can't be read is refused by the option's name" with scenarios {
+  time = each("10.001", "10.000001", "1:00", "-1", "soon", "''")
+  with_service(() => {
+    ran = rerun("in.raw --fade-out {time}")
+    expect ran.exit_code == 2 and ran.stdout == "" and ran.stderr.contains("--fade-out")
+  })
+}
+
 test "a file that loses its pause between the two readings is refused" with scenarios {
   var refusals = 0
   for operation in 1..=40 {

@@ -14,7 +14,7 @@ const fade_ms = 10
 // A pause with this much to spare is ended, and a new one begins, so dead air can't fill memory.
 const longest_spare_seconds = 60
 
-// The three lengths are in samples.
+// The four lengths are in samples.
 pub data Settings {
   format: Format,
   timebase: Timebase,
@@ -22,6 +22,7 @@ pub data Settings {
   slot: Size,
   min_pause: Size,
   margin: Margin,
+  fade_out: Size = 0,
   max_cuts: MaxCuts? = none,
   total_spare: Size? = none,   // The frames that all the pauses may give, if they've been counted.
   offers: List<Size>? = none,  // What each of an Outcome's `spares` may give, under `max_cuts`.
