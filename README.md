@@ -70,8 +70,8 @@ real end, after the cuts, and changes neither the length nor any cut. A stream's
 that much further behind its input.
 
 **A passage on the cue sheet isn't faded,** since it has to come through sample for sample. The rest
-of the fade is the same, so the level steps where such a passage starts or ends. To fade a closing
-hymn, end its cue before the fade starts.
+of the fade is the same, so the level steps where such a passage starts or ends. The summary says
+how much wasn't faded. To fade a closing hymn, end its cue before the fade starts.
 
 ## The cut list
 

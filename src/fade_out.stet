@@ -35,6 +35,12 @@ pub data Fade { format: Format, length: Size, end: Size, protection: Protection 
 // The samples that it covers, which are fewer than `length` if the whole result is.
 fn Fade.span(self) -> Span { Span { start: max(@end - @length, 0), end: @end } }
 
+// How many of those it has to leave as they are.
+pub fn Fade.protected_samples(self) -> Size {
+  span = @span()
+  span.end - span.start - @protection.unprotected_samples(span)
+}
+
 // Takes the audio that the fade covers. Protected samples come through as they are, even here.
 pub fn Fade.apply(self, audio: [u8]) -> List<u8> {
   require audio.size == min(@length, @end) * @format.sample_bytes()

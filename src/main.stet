@@ -263,7 +263,7 @@ fn stream(
 
   send(fade.apply(tail.held()), edit sent, write)
   confirm_sent(sent, outcome)
-  outcome
+  Outcome { ..outcome, unfaded: fade.protected_samples() }
 }
 
 // Runs a file through as a stream to measure it and its pauses, and then again to share the excess.

@@ -273,7 +273,8 @@ test "the fade covers the result's last samples, across a join" with scenarios {
 test "protected passages aren't faded, on either side of a join" with scenarios {
   with_service(() => {
     sheet = "0.840 0.860 prayer\n0.300 0.340 hymn\n"
-    expect fade(clicks_with_pause(), :file, across_join, sheet).exit_code == 1
+    ran = fade(clicks_with_pause(), :file, across_join, sheet)
+    expect ran.exit_code == 1 and ran.stderr.contains("Didn't fade 0:00:00.040 of the ending")
     expect read_file_bytes("out.raw")
       == clicks([120; 85])
         + faded_clicks(85, 100)
@@ -284,11 +285,15 @@ test "protected passages aren't faded, on either side of a join" with scenarios 
   })
 }
 
-test "a result that ends in a hymn isn't faded" with scenarios {
+test "a result that ends in a hymn isn't faded, and the summary says so" with scenarios {
   with_service(() => {
     audio = "xx<<".repeat(100)
     ran = fade(audio, each(Source.all), "--running-time 0.2 --fade-out 0.1", "0.1 9 hymn")
     expect ran.exit_code == 0 and read_file("out.raw") == audio
+    expect ran.stderr.lines().last_items(2) == [
+      "Didn't fade 0:00:00.100 of the ending, since the cue sheet protects it.",
+      "The result fits the slot.",
+    ]
   })
 }
 

@@ -91,6 +91,11 @@ pub fn summary(settings: Settings, outcome: Outcome) -> Text {
     lines.push("The audio ends in part of a sample. Check --format and --channels.")
   }
 
+  if outcome.unfaded > 0 {
+    time = clock_text(timebase.milliseconds_in(outcome.unfaded, :ceiling))
+    lines.push("Didn't fade {time} of the ending, since the cue sheet protects it.")
+  }
+
   lines.push(fit_line(timebase, outcome.output_samples() - settings.slot))
   if limit_that_fits(settings, outcome) is some(limit) {
     lines.push("It would fit with --max-cuts {limit}.")

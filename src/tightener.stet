@@ -106,6 +106,7 @@ pub data Outcome {
   stray_bytes: Size,   // Those of an unfinished last sample, which is dropped.
   spares: List<Size>,  // What each pause could spare, unless that's nothing.
   spare_frames: Size,  // How much of that they were allowed to give.
+  unfaded: Size = 0,   // The protected samples that the fade-out left as they were.
   history: ProofOnly<History> = proof_only(History {}),
 }
 
