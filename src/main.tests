@@ -708,6 +708,47 @@ test "any service keeps the rules, whatever its stated running time" (
   })
 }
 
+type FadeMs = Int where 0 <= it <= 10_000
+
+test "a fade changes only the unprotected samples at the end, and no cut" (
+  studio: Studio,
+  parts: Parts,
+  error: SlightMisstatement,
+  excess: u16,
+  fade_ms: FadeMs,
+) with scenarios {
+  drawn = Service(studio, parts)
+  plan = Plan {
+    running_time: stated_length(drawn, error),
+    slot: max(drawn.length() - excess, 0),
+    min_pause: drawn.samples_in(200),
+  }
+
+  with_service(() => {
+    source = each(Source.all)
+    options = "{drawn.options(plan)} --edl -"
+    plain =
+      fade(drawn.audio(), source, "{options} -o plain.raw --cuts plain.csv", drawn.cue_sheet())
+    time = "{fade_ms / 1000}.{(fade_ms % 1000).zero_pad(3)}"
+    faded = fade(drawn.audio(), source, "{options} --fade-out {time}", drawn.cue_sheet())
+    expect faded.exit_code == plain.exit_code and faded.stdout == plain.stdout
+    expect read_file("cuts.csv") == read_file("plain.csv")
+
+    unfaded = drawn.check_fade(
+      read_file_bytes("plain.raw") else panic("no audio: {plain.stderr}"),
+      read_file_bytes("out.raw") else panic("no audio: {faded.stderr}"),
+      drawn.read_cuts(read_file("cuts.csv") else panic("no cut list")),
+      (fade_ms * studio.rate + 500) / 1000,
+    )
+
+    ms = (unfaded * 1000).ceil_div(studio.rate)
+    notice = "Didn't fade 0:00:{(ms / 1000).zero_pad(2)}.{(ms % 1000).zero_pad(3)} of the ending, "
+      + "since the cue sheet protects it.\n"
+    expect faded.stderr.contains(notice) == (unfaded > 0)
+    expect faded.stderr.replace(notice, "") == plain.stderr
+  })
+}
+
 fn byte_rate(studio: Studio) -> Int { studio.rate * studio.channels * studio.encoding.bytes }
 
 test "a wrong rate, format or number of channels is caught by the length that it gives" (

@@ -193,6 +193,29 @@ pub fn Service.check_edit(self, output: [u8], cuts: [Cut]) {
   expect actual == edited
 }
 
+// `faded` has to be `plain` with a fade of `length` samples, wherever the cue sheet allows one.
+// Returns how many samples it didn't allow.
+pub fn Service.check_fade(self, plain: [u8], faded: [u8], cuts: [Cut], length: Int) -> Int {
+  var is_protected =
+    @stretches.flat_map(each => List.filled(each.end - each.start, each.is_protected))
+  for cut in reverse cuts {
+    is_protected.remove_range(cut.first_sample, cut.first_sample + cut.samples)
+  }
+
+  expect faded.size == plain.size
+  before = @values(plain)
+  for index, value in @values(faded) {
+    sample = index / @studio.channels
+    following = is_protected.size - 1 - sample
+    is_kept = following >= length or is_protected[sample]
+    level = if is_kept { before[index].abs() } else { before[index].abs() * following / length }
+    expect value == before[index].sign() * level
+    expect value.abs() <= before[index].abs()
+  }
+
+  is_protected.last_items(length).count(each => each)
+}
+
 // Plays the picture's edit. It has to show each whole frame that isn't cut, in order and with no
 // gap.
 pub fn Service.check_picture(self, edl: Str, cuts: [Cut]) {
