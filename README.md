@@ -122,10 +122,14 @@ frames if the camera counts drop-frame. With a colon, every timecode in both lis
 Proved of every run that finishes (rules.stet, cuts.stet, longest.stet and edl.stet in src/ have the
 exact terms):
 - The audio that's written is the whole recording, in order, without the listed cuts. Each byte is
-  earlier by just the cuts before it. Only a fade may differ, which takes at most 10 ms after a
-  join and stays inside its pause. An unfinished last sample is dropped.
+  earlier by just the cuts before it. Only the fade-out and the crossfades may differ. A crossfade
+  takes at most 10 ms after a join, and stays inside its pause. An unfinished last sample is dropped.
+- A fade-out of N samples keeps the result's length, changes nothing before its last N samples, and
+  makes no sample louder. Each of those that isn't protected is multiplied by k/N on every channel
+  and rounded toward zero, where k samples follow it.
 - Every line of the cue sheet that isn't blank or a comment becomes a protected passage, or else the
-  sheet is refused. Rounding its times leaves none of it out, and no cut or fade touches it.
+  sheet is refused. Rounding its times leaves none of it out, and no cut, crossfade or fade-out
+  touches it.
 - The cuts are in order and never overlap. Each starts on a frame, and after each one the sound
   that's been cut is within a sample of the whole frames that have been. Their samples add up
   exactly to the difference in length.
@@ -163,8 +167,10 @@ Only tested:
   slot, or an easy one if most of the spare time comes early.
 - Telling a file from a stream, refusing a file of the wrong length or audio with no sample, and
   that a refused run leaves the named outputs alone.
-- The sound of a fade. Its arithmetic is proved to stay between the two values that it mixes, but
-  reading and storing those values isn't.
+- The sound of a crossfade. Its arithmetic is proved to stay between the two values that it mixes,
+  but that it's given the right ones isn't.
+- That the cuts and both lists are the same with a fade-out as without, how far it delays a stream,
+  and the time that the summary says wasn't faded.
 - How long a frame is at each frame rate, which the proofs take from the code.
 - Reading a time or an option, that a good cue sheet is accepted, and that nothing else is protected.
   That an unclear time or a second cue on a line is refused.
@@ -176,8 +182,9 @@ Only tested:
 Generated services go through the whole command, with a cue sheet and a running time that may be
 up to three seconds out, and their audio is compared with an edit that's made from the written cut
 list. They run as files and as streams, and so does a 61-minute service that goes through the built
-program. All of the sound is synthetic.
+program. Generated services also run with and without a fade-out, and the two results are compared.
+All of the sound is synthetic.
 
 Checked at run time: that a cut asks for no more than its pause can spare, that the audio is read
-from its start, that a whole frame follows the edit's last cut, and that no index or arithmetic goes
-out of range.
+from its start, that a whole frame follows the edit's last cut, that the fade-out is given all the
+audio that it covers, and that no index or arithmetic goes out of range.

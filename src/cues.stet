@@ -1,6 +1,7 @@
 // The cue sheet, which marks the passages that mustn't be touched.
 import ./cuts { Cut }
 import ./elapsed { Elapsed, micros_per_second }
+import ./rules { saved_before }
 import ./timebase { Timebase }
 
 const kinds: List<Text> = ["prayer", "hymn", "music", "silence"]
@@ -142,6 +143,7 @@ pub spec fn Protection.is_clear(self, start: Int, end: Int) -> Bool {
 
 pub fn Protection.new(passages: [Span]) -> Protection {
   claim every passage in passages { result.passages.has(passage) }
+  claim every passage in result.passages { passages.has(passage) }
   claim every passage in passages {
     every sample in passage.start..passage.end { result.covers(sample) }
   }
@@ -149,18 +151,65 @@ pub fn Protection.new(passages: [Span]) -> Protection {
   Protection { passages: passages.sorted_by(passage => passage.start) }
 }
 
+// The cuts move some protected sample of the recording to `at` in the result.
+pub spec fn Protection.covers_after(self, cuts: [Cut], at: Int) -> Bool {
+  any sample: Int {
+    @covers(sample) and sample - saved_before(cuts, sample) == at
+  }
+}
+
 // Where the passages are in the result. No cut is inside one, so each moves as a whole.
 pub fn Protection.after(self, cuts: [Cut]) -> Protection {
-  Protection(@passages.map(passage => passage.after(cuts)))
+  proved require every cut in cuts { cut.samples > 0 and @is_clear(cut.first_sample, cut.end()) }
+  claim every at: Int { result.covers(at) == @covers_after(cuts, at) }
+
+  moved = Protection(@passages.map(passage => passage.after(cuts)))
+  prove every sample: Int {
+    if @covers(sample) { moved.covers(sample - saved_before(cuts, sample)) }
+  } by {
+    prove every passage in @passages {
+      if passage.start <= sample < passage.end { moved.covers(sample - saved_before(cuts, sample)) }
+    } by {
+      moves_whole(self, cuts, passage, sample)
+    }
+  }
+
+  prove every passage in @passages {
+    every at in passage.after(cuts).start..passage.after(cuts).end { @covers_after(cuts, at) }
+  } by {
+    sample = at + saved_before(cuts, passage.start)
+    moves_whole(self, cuts, passage, sample)
+    prove @covers(sample) and sample - saved_before(cuts, sample) == at
+  }
+
+  moved
+}
+
+proof fn moves_whole(protection: Protection, cuts: [Cut], passage: Span, sample: Int) {
+  require protection.passages.has(passage)
+  require every cut in cuts {
+    cut.samples > 0 and protection.is_clear(cut.first_sample, cut.end())
+  }
+
+  claim if passage.start <= sample < passage.end {
+    saved_before(cuts, sample) == saved_before(cuts, passage.start)
+  }
+
+  prove every cut in cuts { not protection.covers(cut.end() - 1) }
+  prove every cut in cuts { cut.end() <= passage.start or cut.end() > passage.end }
 }
 
 fn Span.after(self, cuts: [Cut]) -> Span {
+  claim result.start == @start - saved_before(cuts, @start)
+  claim result.end == @end - saved_before(cuts, @start)
+
   saved = cuts.sum(cut => if cut.first_sample + cut.samples <= @start { cut.samples } else { 0 })
   Span { start: @start - saved, end: @end - saved }
 }
 
 pub fn Protection.touches(self, span: Span) -> Bool {
   claim result or @is_clear(span.start, span.end)
+  claim if span.end == span.start + 1 { result == @covers(span.start) }
 
   @passages.any(passage => passage.start < span.end and span.start < passage.end)
 }

@@ -1,7 +1,9 @@
 // Fades the end of the result to silence. It works on what the filter returns, so it has no say in
 // the cuts.
 import ./cues { Protection, Span }
+import ./cuts { CutList }
 import ./pcm { Format }
+import ./rules { fades_out, sample_of }
 
 // Holds back the last `limit` bytes of the result, since a stream may end at any time.
 pub type Tail {
@@ -9,12 +11,16 @@ pub type Tail {
   buffer: List<u8> = [],
   released: Size = 0,  // How much of the buffer has been passed on already.
 }
+  claim @released <= @buffer.size <= @released + @limit
 
 pub fn Tail.new(limit: Size) -> Tail { Tail { limit } }
 pub fn Tail.held(self) -> [u8] { @buffer[@released..] }
 
 // Takes more audio, and returns all that's now too far from the end to be faded.
 pub fn Tail.push(edit self, take audio: List<u8>) -> List<u8> {
+  claim result + @held() == (old self).held() + old audio
+  claim @held().size == min((old self).held().size + old audio.size, @limit)
+
   if @limit == 0 { return audio }
 
   // Waiting until as much can go as has to be moved keeps the moves in proportion to the audio.
@@ -41,14 +47,30 @@ pub fn Fade.protected_samples(self) -> Size {
   span.end - span.start - @protection.unprotected_samples(span)
 }
 
+// The result's sample `at` is right in `faded`, which starts where the fade does, as `audio` does.
+spec fn Fade.turns(self, audio: [u8], faded: [u8], at: Int) -> Bool {
+  before = sample_of(audio, at - @span().start, @format)
+  after = sample_of(faded, at - @span().start, @format)
+  if @protection.covers(at) {
+    after == before
+  } else {
+    @format.is_scaled(before, after, @end - 1 - at, @length)
+  }
+}
+
 // Takes the audio that the fade covers. Protected samples come through as they are, even here.
 pub fn Fade.apply(self, audio: [u8]) -> List<u8> {
   require audio.size == min(@length, @end) * @format.sample_bytes()
+  claim result.size == audio.size
+  claim every at in @span().start..@end { @turns(audio, result, at) }
 
   width = @format.sample_bytes()
   start = @span().start
   var faded = List<u8>()
   for at in start..@end {
+    invariant faded.size == (at - start) * width
+    invariant every done in start..at { @turns(audio, faded, done) }
+
     sample = audio[(at - start) * width..][..width]
     if @protection.touches(Span { start: at, end: at + 1 }) {
       faded.extend(sample)
@@ -58,4 +80,37 @@ pub fn Fade.apply(self, audio: [u8]) -> List<u8> {
   }
 
   faded
+}
+
+// The audio that was `released` from the tail, and then what it `held` once that's been `faded`.
+pub proof fn completes(
+  fade: Fade,
+  list: CutList,
+  protection: Protection,
+  released: [u8],
+  held: [u8],
+  faded: [u8],
+) {
+  spec start = fade.span().start
+  spec width = fade.format.sample_bytes()
+
+  require released.size + held.size == fade.end * width
+  require held.size == min(fade.length, fade.end) * width, faded.size == held.size
+  require every at in start..fade.end { fade.turns(held, faded, at) }
+  require every at: Int {
+    fade.protection.covers(at) == protection.covers_after(list.cuts, at)
+  }
+
+  claim fades_out(list, protection, fade.format, fade.length, released + held, released + faded)
+
+  prove released.size == start * width
+  prove (released + held).size / width == fade.end
+  prove every at in 0..start {
+    sample_of(released + faded, at, fade.format) == sample_of(released + held, at, fade.format)
+  }
+
+  prove every at in start..fade.end {
+    sample_of(released + held, at, fade.format) == sample_of(held, at - start, fade.format)
+      and sample_of(released + faded, at, fade.format) == sample_of(faded, at - start, fade.format)
+  }
 }

@@ -11,7 +11,7 @@ import ./longest { MaxCuts }
 import ./pcm
 import ./report
 import ./room { Margin }
-import ./rules { cuts_no_more_than_needed }
+import ./rules { cuts_no_more_than_needed, fades_out }
 import ./tightener { Outcome, Settings, Tightener }
 import ./timebase { FrameRate, SampleRate, Timebase }
 import ./timecode { Timecodes }
@@ -205,9 +205,16 @@ fn send(audio: [u8], edit sent: ProofOnly<List<u8>>, write: fn([u8]) fails io.Er
   sent = proof_only(sent + audio)
 }
 
-// All that the filter returned was written, once and in order.
-fn confirm_sent(sent: ProofOnly<List<u8>>, outcome: Outcome) {
-  proved require sent == outcome.history.output
+// All that the filter returned was written, once and in order, and only the fade-out changed it.
+fn confirm_sent(
+  sent: ProofOnly<List<u8>>,
+  outcome: Outcome,
+  settings: Settings,
+  protection: Protection,
+) {
+  proved require fades_out(
+    outcome.list, protection, settings.format, settings.fade_out, outcome.history.output, sent,
+  )
 }
 
 // The filter got the whole recording in order, but for an unfinished last sample.
@@ -240,7 +247,10 @@ fn stream(
   loop {
     invariant tightener.settings == settings and tightener.protection == protection
     invariant input.name == name and input.end == system.no_limit
-    invariant sent == tightener.output() and input.position() == tightener.input().size
+    invariant sent + tail.held() == tightener.output()
+    invariant tail.limit == settings.fade_out * settings.format.sample_bytes()
+    invariant sent.size == 0 or tail.held().size == tail.limit
+    invariant input.position() == tightener.input().size
     invariant every contents: List<u8> {
       if io.holds(name, contents) { tightener.input().is_prefix_of(contents) }
     }
@@ -261,8 +271,12 @@ fn stream(
     protection: protection.after(outcome.list.cuts),
   }
 
-  send(fade.apply(tail.held()), edit sent, write)
-  confirm_sent(sent, outcome)
+  ending = fade.apply(tail.held())
+  prove outcome.history.output.size == fade.end * settings.format.sample_bytes()
+  prove sent + tail.held() == outcome.history.output
+  proof fade_out.completes(fade, outcome.list, protection, sent, tail.held(), ending)
+  send(ending, edit sent, write)
+  confirm_sent(sent, outcome, settings, protection)
   Outcome { ..outcome, unfaded: fade.protected_samples() }
 }
 

@@ -14,8 +14,26 @@ const least_power = 1e-12
 
 pub fn Encoding.full_scale(self) -> Int { 1 << (8 * @bytes - 1) }
 
+// The number that's stored at `index`, written out for claims.
+pub spec fn Encoding.stored(self, audio: [u8], index: Int) -> Int {
+  opaque
+  at = index * @bytes
+  low = byte(audio, at) + 0x100 * byte(audio, at + 1)
+  bits = match self {
+    :s16le => low
+    :s24le => low + 0x1_0000 * byte(audio, at + 2)
+    :s32le => low + 0x1_0000 * byte(audio, at + 2) + 0x100_0000 * byte(audio, at + 3)
+  }
+
+  if bits < @full_scale() { bits } else { bits - 2 * @full_scale() }
+}
+
+spec fn byte(audio: [u8], at: Int) -> Int { Int(audio.get(at) else 0) }
+
 // Returns the value at `index`, which counts the values of every channel.
 pub fn Encoding.value(self, audio: [u8], index: Int) -> Int {
+  claim result == @stored(audio, index) and -@full_scale() <= result < @full_scale()
+
   at = index * @bytes
   var value = Int(i8.wrap(audio[at + @bytes - 1]))
   for offset in reverse 0..@bytes - 1 { value = value * 256 + audio[at + offset] }
@@ -24,6 +42,13 @@ pub fn Encoding.value(self, audio: [u8], index: Int) -> Int {
 
 pub fn Encoding.put(self, edit audio: List<u8>, value: Int) {
   claim audio.size == old audio.size + @bytes
+
+  // The value reads back, and so do those before it.
+  spec count = old audio.size / @bytes
+  claim every index in 0..count { @stored(audio, index) == @stored(old audio, index) }
+  claim if old audio.size == count * @bytes and -@full_scale() <= value < @full_scale() {
+    @stored(audio, count) == value
+  }
 
   for offset in 0..@bytes { audio.push(u8.wrap(value >> (8 * offset))) }
 }
@@ -103,12 +128,24 @@ fn blend(from: Int, to: Int, step: Int, steps: Int) -> Int {
   from + (to - from) * step / steps
 }
 
+pub spec fn Format.is_scaled(self, sample: [u8], scaled: [u8], part: Int, whole: Int) -> Bool {
+  0 <= part < whole and scaled.size == sample.size and every channel in 0..@channels {
+    @encoding.stored(scaled, channel) == @encoding.stored(sample, channel) * part / whole
+  }
+}
+
 // Multiplies every channel of one sample by `part` / `whole`, and rounds toward zero.
 pub fn Format.scale(self, sample: [u8], part: Size, whole: Size) -> List<u8> {
   require sample.size == @sample_bytes(), part < whole
+  claim @is_scaled(sample, result, part, whole)
 
   var scaled = List<u8>()
   for channel in 0..@channels {
+    invariant scaled.size == channel * @encoding.bytes
+    invariant every done in 0..channel {
+      @encoding.stored(scaled, done) == @encoding.stored(sample, done) * part / whole
+    }
+
     @encoding.put(edit scaled, @encoding.value(sample, channel) * part / whole)
   }
 

@@ -3,6 +3,7 @@ part proofs/rules
 
 import ./cues { Protection }
 import ./cuts { Cut, CutList, Pause }
+import ./pcm { Format }
 import ./timebase { Timebase }
 
 // What a run has been through so far.
@@ -107,4 +108,93 @@ pub proof fn speech_comes_through(
   }
 
   prove not is_cut_or_faded(list, at / width)
+}
+
+pub spec fn sample_of(audio: [u8], at: Int, format: Format) -> [u8] {
+  audio.slice(at * format.sample_bytes(), (at + 1) * format.sample_bytes()) else []
+}
+
+// What's `written` is what was `edited`, with the last `length` samples faded unless they're
+// protected.
+pub spec fn fades_out(
+  list: CutList,
+  protection: Protection,
+  format: Format,
+  length: Int,
+  edited: [u8],
+  written: [u8],
+) -> Bool {
+  opaque
+  samples = edited.size / format.sample_bytes()
+  written.size == edited.size
+    and edited.size == samples * format.sample_bytes()
+    and every at in 0..samples {
+      before = sample_of(edited, at, format)
+      after = sample_of(written, at, format)
+      following = samples - 1 - at
+      if following >= length or protection.covers_after(list.cuts, at) {
+        after == before
+      } else {
+        format.is_scaled(before, after, following, length)
+      }
+    }
+}
+
+// So the result is as long as it was, and only its last `length` samples differ.
+pub proof fn fade_changes_only_the_end(
+  list: CutList,
+  protection: Protection,
+  format: Format,
+  length: Size,
+  edited: [u8],
+  written: [u8],
+  at: Int,
+) {
+  require fades_out(list, protection, format, length, edited, written)
+  require 0 <= at < edited.size - length * format.sample_bytes()
+  claim written.size == edited.size and written[at] == edited[at]
+
+  same_sample(format, edited, written, at)
+}
+
+// No channel of any sample is louder for it.
+pub proof fn fade_is_never_louder(
+  list: CutList,
+  protection: Protection,
+  format: Format,
+  length: Size,
+  edited: [u8],
+  written: [u8],
+  at: Int,
+  channel: Int,
+) {
+  require fades_out(list, protection, format, length, edited, written)
+  require 0 <= at < edited.size / format.sample_bytes(), 0 <= channel < format.channels
+  claim format.encoding.stored(sample_of(written, at, format), channel).abs()
+    <= format.encoding.stored(sample_of(edited, at, format), channel).abs()
+}
+
+// And a protected passage is still there byte for byte, even if it's the last thing in the result.
+pub proof fn passages_are_not_faded(
+  list: CutList,
+  protection: Protection,
+  format: Format,
+  length: Size,
+  history: History,
+  written: [u8],
+  at: Int,
+) {
+  spec width = format.sample_bytes()
+
+  require is_edit(list, width, history.input, history.output), avoids_passages(list, protection)
+  require fades_out(list, protection, format, length, history.output, written)
+  require 0 <= at < history.input.size, protection.covers(at / width)
+
+  claim comes_through(list, width, history.input, written, at)
+
+  passages_come_through(list, width, history, protection, at)
+  saved = saved_before(list.cuts, at / width)
+  prove (at - saved * width) / width == at / width - saved
+  prove protection.covers_after(list.cuts, at / width - saved)
+  same_sample(format, history.output, written, at - saved * width)
 }

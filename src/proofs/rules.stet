@@ -81,3 +81,19 @@ proof fn frames_in_order(timebase: Timebase, first: Int, second: Int) {
   require first >= 0, second >= 0
   claim if first <= second { timebase.start_of(first) <= timebase.start_of(second) }
 }
+
+// A byte is unchanged if its sample is.
+proof fn same_sample(format: Format, before: [u8], after: [u8], at: Int) {
+  spec width = format.sample_bytes()
+
+  require 0 <= at < before.size, after.size == before.size, before.size % width == 0
+
+  claim if sample_of(after, at / width, format) == sample_of(before, at / width, format) {
+    after[at] == before[at]
+  }
+
+  prove at / width < before.size / width
+  prove (at / width + 1) * width <= before.size
+  prove sample_of(before, at / width, format)[at % width] == before[at]
+  prove sample_of(after, at / width, format)[at % width] == after[at]
+}
