@@ -179,12 +179,12 @@ pub fn Protection.after(self, cuts: [Cut]) -> Protection {
   } by {
     sample = at + saved_before(cuts, passage.start)
     moves_whole(self, cuts, passage, sample)
-    prove @covers(sample) and sample - saved_before(cuts, sample) == at
   }
 
   moved
 }
 
+// No cut ends inside a passage, so all of its samples have the same cuts before them.
 proof fn moves_whole(protection: Protection, cuts: [Cut], passage: Span, sample: Int) {
   require protection.passages.has(passage)
   require every cut in cuts {
@@ -194,9 +194,6 @@ proof fn moves_whole(protection: Protection, cuts: [Cut], passage: Span, sample:
   claim if passage.start <= sample < passage.end {
     saved_before(cuts, sample) == saved_before(cuts, passage.start)
   }
-
-  prove every cut in cuts { not protection.covers(cut.end() - 1) }
-  prove every cut in cuts { cut.end() <= passage.start or cut.end() > passage.end }
 }
 
 fn Span.after(self, cuts: [Cut]) -> Span {

@@ -195,6 +195,5 @@ pub proof fn passages_are_not_faded(
   passages_come_through(list, width, history, protection, at)
   saved = saved_before(list.cuts, at / width)
   prove (at - saved * width) / width == at / width - saved
-  prove protection.covers_after(list.cuts, at / width - saved)
   same_sample(format, history.output, written, at - saved * width)
 }

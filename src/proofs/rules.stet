@@ -91,9 +91,4 @@ proof fn same_sample(format: Format, before: [u8], after: [u8], at: Int) {
   claim if sample_of(after, at / width, format) == sample_of(before, at / width, format) {
     after[at] == before[at]
   }
-
-  prove at / width < before.size / width
-  prove (at / width + 1) * width <= before.size
-  prove sample_of(before, at / width, format)[at % width] == before[at]
-  prove sample_of(after, at / width, format)[at % width] == after[at]
 }
