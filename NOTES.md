@@ -53,8 +53,8 @@
   something much louder have been heard, only digital silence (-90 dBFS or less) is a pause.
 - A frame isn't quiet if a fifth of a second within the next ten seconds is more than the margin
   below it, unless it's digital silence. That spares a soft voice that has passed for the room. It
-  also leaves the pauses in the ten seconds before a mute or a fade-out, and puts a pipe's output
-  that far behind its input.
+  also leaves the pauses in the ten seconds before a mute or a recorded fade-out, and puts a pipe's
+  output that far behind its input.
 - Those two tests go for the loudest channel, and for each channel against its own room, unless it's
   digitally silent. Something much louder on any one channel is enough for all their rooms.
 - Digital silence on every channel is a mute, and isn't the room. On just some, it's their room, as
