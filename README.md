@@ -125,34 +125,36 @@ exact terms):
   earlier by just the cuts before it. Only the fade-out and the crossfades may differ. A crossfade
   takes at most 10 ms after a join, and stays inside its pause. An unfinished last sample is dropped.
 - A fade-out of N samples keeps the result's length, changes nothing before its last N samples, and
-  makes no sample louder. Each of those that isn't protected is multiplied by k/N on every channel
-  and rounded toward zero, where k samples follow it.
-- Every line of the cue sheet that isn't blank or a comment becomes a protected passage, or else the
-  sheet is refused. Rounding its times leaves none of it out, and no cut, crossfade or fade-out
-  touches it.
-- The cuts are in order and never overlap. Each starts on a frame, and after each one the sound
-  that's been cut is within a sample of the whole frames that have been. Their samples add up
-  exactly to the difference in length.
-- Each cut is inside a pause of its own, and leaves it the minimum length. A pause is a run of
-  unprotected frames that were all judged quiet. Whether that judgment is right is only tested.
+  makes no sample louder. An unprotected sample in the fade, with k samples after it, is multiplied
+  by k/N on every channel and rounded toward zero.
+- Every line of the cue sheet that isn't blank or a comment protects the passage between its first
+  two times, or else the sheet is refused. Rounding the times leaves none of the passage out, and no
+  cut, crossfade or fade-out touches it.
+- The cuts are in order and never overlap. Each starts on a frame and takes whole frames, so the
+  sound stays within a sample of the picture. They add up exactly to the difference in length.
+- Each cut is inside a pause of its own, and leaves it the minimum length.
 - With one frame fewer cut, the slot would be missed. A file goes by its real length. A stream goes
   by that or the stated running time, whichever is longer.
-- Without `--max-cuts`, a file meets its slot, or else the cuts take all the spare time that was
-  counted in its pauses. With it, there are never more cuts than the limit, and the slot is met
-  whenever that many cuts in the counted pauses could meet it. That both readings count the same is
-  checked on every run.
+- Without `--max-cuts`, a file meets its slot, or else its pauses give all that they can spare. With
+  it, there are never more cuts than the limit, and the slot is met whenever that many pauses can
+  spare enough. That a file's two readings find the same spare time is checked on every run.
 - A pause that ends the recording gives up what the real length needs, or all that it can spare,
   unless `--max-cuts` leaves it out.
 - The picture's edit shows every whole frame that isn't in a listed cut, once and in order, and no
   other. Its events follow each other with no gap, each earlier by just the cuts before it.
-- A result that's longer than the slot is never judged to fit, and audio that's a second or more
-  from its running time is always flagged.
+- The verdict behind the exit code is never "fits" if the result is longer than the slot, or if the
+  audio is a second or more from its running time.
 
-The proofs stop at the two lists' numbers, before they're written as text, and at the calls that
-read and write files. They suppose that the recording doesn't change while it's read. Turning the
-options' times into samples, the cue sheet, the stream, the file and the verdict each have a proof,
-but handing one's result to the next, in `main` and `run`, is only tested. No claim rules out a
-panic.
+Those proofs have these limits:
+- A *pause* there is a run of unprotected frames that the program took for quiet. Finding and
+  counting the pauses is only tested, so it isn't proved that speech is never cut, or that no pause
+  is missed. A pause with over a minute to spare counts as several, even for `--max-cuts`.
+- Each stage is proved by itself: turning times into samples, reading the cue sheet, cutting and
+  fading, making the edit, and the verdict. Passing one's result to the next is only tested. For a
+  file, so is that its second reading is the one that's written, with the fade that was asked for.
+- They stop at the numbers, before those become the two lists, the summary and the exit code, and at
+  the calls that read and write files.
+- They suppose that the recording doesn't change while it's read, and they don't rule out a crash.
 
 Only tested:
 - Telling a pause from speech, on every channel, and that a file has the same pauses as a stream.
