@@ -73,3 +73,72 @@ I tried each of these. Most are gaps that README.md or NOTES.md names.
   editing program to import it.
 - **Should `--cuts log 2>log` be refused, as it is for the edit?** The list replaces the summary, so
   any time that couldn't be saved shows only as the exit code.
+
+## 2027-01-08, a second look
+
+The code hasn't changed, so the bugs above still stand. I ran 300 random files, with silent pauses
+and 10 frame rates, against a separate model of `--max-cuts`, the limit that a miss advises, the
+shares, the audio, and both lists' timecodes across minutes and midnight. All matched. I also tried
+repeated options, sockets, non-blocking pipes, signals, two runs at once, outputs that can't be
+written, odd file names, a file replaced or deleted in use, other headers, noise gates, unused
+channels, rumble, 768 kHz, and a 7-hour stream (12 s, 29 MB). The sound was synthetic.
+
+The options and levels are as above. *The sermon* is 3 s at -20 and 1.5 s of room, ten times, with
+`--running-time 45 --slot 42`. There are no cues unless some are given.
+
+### Bugs, worst first
+
+6. **A second `--cues` drops the first sheet, and its prayer is cut with exit code 0.**
+   - Input: the sermon, with `--cues prayers.txt --cues hymns.txt`. The first is `0:00 0:10 prayer`,
+     and the second is `0:20 0:30 hymn`.
+   - Right: both passages are protected (rule 1), or the run is refused, as a second AUDIO is.
+     Neither `--help` nor README.md says that only the last sheet counts.
+   - Seen: the prayer is cut at 3.68 and 8.04 s, with no warning. The first sheet needn't even exist.
+7. **A stream that breaks off with a read error is thrown away.**
+   - Input: the sermon on standard input, from a TCP connection on loopback, with `--out`. The sender
+     sends 44 s, waits a second, and resets the connection (`SO_LINGER` of 0, then close).
+   - Right: 41 s of audio, the cut list and exit code 4, as when the sender closes normally. NOTES.md:
+     "A stream that breaks off later is still written, since it may be the only copy."
+   - Seen: exit code 2, with no audio, list or temporary file left. Without `--out`, just 31 s reaches
+     standard output, with no cut list.
+8. **Behind a noise gate, soft last words are cut, with exit code 0.**
+   - Input: 2 s loud and 1 s of soft speech; then 1 s of zeros and 3 s loud, 150 times; then 1 s of
+     zeros and 4 s of soft speech. That's 608 s, with `--slot 538`.
+   - Right: only zeros are cut (rule 5). The words last under ten seconds and follow straight on from
+     a real pause, so README.md's warning doesn't apply. Unlike bug 1, there's a pause every 4 s.
+   - Seen: 603.44 to 607.56 s is cut, which takes 3.56 s of the 4 s of speech. The words are spared if
+     that one soft second, ten minutes earlier, is loud, or if the gaps are room. In a 28 s version
+     with voiced syllables, 10 of 10 tries lost speech, against none with room in the gaps.
+9. **Nothing is cut if all the loud passages are cued, as in a carol service.**
+   - Input: four 20 s hymns (loud), each cued exactly, with 8 s of room between them, and `--slot 98`.
+   - Right: 2 s from each gap (rule 8), as with an empty sheet, or if the first cue ends 0.1 s early.
+     NOTES.md asks only that "the room and something much louder have been heard".
+   - Seen: no cut, and "Couldn't save 0:00:06.000", with exit code 1, as a file or a stream. A higher
+     `--margin` with `--min-pause 0` doesn't help. A 30 s gap between a cued opening hymn and the
+     first words is left whole too.
+10. **A long cut list that can't be written takes a stream's audio with it.**
+    - Input: the sermon 20 times through a pipe, with `--running-time 900 --slot 760 --out o.raw
+      --cuts /dev/stdout >/dev/full`. That's 175 cuts, and README.md's example has 329.
+    - Right: exit code 3 with o.raw saved, as happens with 88 cuts, or when it's the edit that can't
+      be written. By NOTES.md the audio is saved first, and a stream may be the only copy.
+    - Seen: exit code 3 after the whole stream was read, and no o.raw. I couldn't try a named list on
+      a full disk.
+
+### For the owner to decide
+
+I tried each of these.
+
+- **Should Ctrl-C save a stream?** It's how a recorder in a pipe is stopped by hand. After 45 s of
+  input it left no output, only 16 s in the hidden file that the next run removes.
+- **Should README.md warn that a higher `--margin` can save less?** It advises one after a miss. With
+  speech 25 dB above the room, 6 fitted the slot and 20 found no pause at all.
+- **Should dead air before the first word be cut?** By NOTES.md it isn't. A file that opened with
+  30 s of room kept all of it, cut every other pause to the minimum, and missed by 7.7 s.
+- **Should an uneven room count as a pause?** Low rumble at -55, as from heating, halved what could
+  be saved, though `--margin 12` got it back. A faint tick twice a second hid every pause.
+- **Should a line that looks like a cue be passed over?** `#1 0:00 0:10 prayer` is a comment, and the
+  second passage in `0:00 0:10 prayer and 0:20 0:30` is a title. Both were cut, with exit code 0.
+- **Should other headers be refused, as WAV is?** Wave64 exits with 0, and its header goes into the
+  result. AIFF says only "Couldn't save".
+- **Should one socket be allowed as both standard input and output?** It's refused with "the output
+  is the recording itself", though nothing would be overwritten.
