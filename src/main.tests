@@ -19,10 +19,12 @@ fn with_service(scene: fn()) {
   })
 }
 
+const usual_options = "--rate 1000 --channels 1 --fps 25 --running-time 7 --slot 6"
+  + " --cues cues.txt --cuts cuts.csv -o out.raw"
+
 // An option in `arguments` replaces the usual one.
 fn tighten(arguments: Str, input: [u8] = []) -> CommandResult {
-  usual = "--rate 1000 --channels 1 --fps 25 --running-time 7 --slot 6"
-  run_command("{usual} --cues cues.txt --cuts cuts.csv -o out.raw {arguments}", input)
+  run_command("{usual_options} {arguments}", input)
 }
 
 fn refused(message: Str) -> CommandResult {
@@ -581,6 +583,16 @@ test "refuses an option that's out of range" with scenarios {
     "--max-cuts 1.5",
   )
   with_service(() => { expect tighten("in.raw {option}").exit_code == 2 })
+}
+
+test "a second cue sheet or slot is refused, and doesn't replace the first" with scenarios {
+  (option, value) = each(("--cues", "hymns.txt"), ("--slot", "6.4"))
+  with_service(() => {
+    write_file("hymns.txt", "0:01 0:03 hymn\n")
+    ran = run_command("in.raw {usual_options} {option} {value}")
+    expect ran.exit_code == 2 and ran.stderr.contains("{option} was given twice")
+    expect read_file_bytes("out.raw") is none and read_file("cuts.csv") is none
+  })
 }
 
 test "an output never replaces an input or the other output" with scenarios {
