@@ -22,9 +22,21 @@ fn with_service(scene: fn()) {
 const usual_options = "--rate 1000 --channels 1 --fps 25 --running-time 7 --slot 6"
   + " --cues cues.txt --cuts cuts.csv -o out.raw"
 
-// An option in `arguments` replaces the usual one.
+// An option in `arguments` replaces the usual one, or an earlier one, before the command sees them.
 fn tighten(arguments: Str, input: [u8] = []) -> CommandResult {
-  run_command("{usual_options} {arguments}", input)
+  var operands = List<Text>(), values = Map<Text, Text>(), option: Text? = none
+  line = "{usual_options} {arguments}"
+  for word in line.words() {
+    if option.take() is some(name) {
+      values[name] = word
+    } else if word.starts_with("-") and word != "-" {
+      option = word
+    } else {
+      operands.push(word)
+    }
+  }
+
+  run_command((values.map((name, value) => "{name} {value}") + operands).join(" "), input)
 }
 
 fn refused(message: Str) -> CommandResult {

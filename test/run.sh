@@ -2,8 +2,13 @@
 # Runs the built program, $PROGRAM, in a pipeline.
 set -eu
 
+# Adds each of the usual options that isn't given.
 tighten() {
-  "$PROGRAM" --running-time 10 --slot 8 --fps 25 --cues cues.txt --cuts cuts.csv "$@"
+  local option
+  for option in '--running-time 10' '--slot 8' '--fps 25' '--cues cues.txt' '--cuts cuts.csv'; do
+    [[ " $* " == *" ${option% *} "* ]] || set -- "$@" $option
+  done
+  "$PROGRAM" "$@"
 }
 
 echo '0:00 0:04 silence' > cues.txt

@@ -26,7 +26,7 @@ for source, output in itertools.product(sources, outputs):
 def show_edit(options):
     """Returns the exit code, and what a terminal with all three standard streams shows."""
     screen, streams = pty.openpty()
-    usual = "in.raw --rate 1000 --running-time 0.1 --slot 1 --fps 25 --cues /dev/null --cuts cuts.csv"
+    usual = "in.raw --rate 1000 --running-time 0.1 --slot 1 --fps 25 --cues /dev/null"
     command = [os.environ["PROGRAM"], *f"{usual} {options}".split()]
     ran = subprocess.run(command, stdin=streams, stdout=streams, stderr=streams, timeout=20)
     os.write(streams, b"$")
@@ -38,10 +38,10 @@ def show_edit(options):
 
 # The edit may share a terminal with the summary, but still not with the cut list or the audio.
 for name in "-", "/dev/stdout", "/dev/stderr":
-    code, shown = show_edit(f"-o out.raw --edl {name}")
+    code, shown = show_edit(f"-o out.raw --cuts cuts.csv --edl {name}")
     assert code == 0 and shown.startswith("TITLE: TIGHTEN"), shown
     assert "00:00:00:02\r\nRecording" in shown and "fits the slot" in shown, shown
 
-for options in "-o out.raw --edl - --cuts /dev/stdout", "--edl -":
+for options in "-o out.raw --edl - --cuts /dev/stdout", "--edl - --cuts cuts.csv":
     code, shown = show_edit(options)
     assert code == 2 and "TITLE" not in shown, shown
