@@ -7,7 +7,8 @@
   ends inside the fade. To fade a hymn today, end its cue before the fade starts.
 
 ## Rules that must always hold
-1. A prayer, a hymn or an intentional silence comes through sample for sample.
+1. A prayer, a hymn or an intentional silence comes through sample for sample. A cue that I give is
+   protected, or the run is refused.
 2. No pause is cut below the minimum length.
 3. Every cut is a whole number of video frames, so the picture stays in step with the sound. At 29.97,
    where a frame isn't a whole number of samples, that's to within one sample over all the cuts.

@@ -32,6 +32,7 @@ or `--format` says otherwise. A summary goes to standard error:
 
 If it says "Couldn't save" instead, try a lower `--min-pause` (0.5 seconds), or a higher `--margin`
 (6 dB), which is how far above the room's noise still counts as a pause. `--help` lists every option.
+An option that's given twice is refused, so put all the cues on one sheet.
 
 Pauses are found by loudness alone, so lower `--margin` if a voice is barely louder than the room.
 Each channel has a room of its own, so hum on one doesn't hide a voice on another. Two things can't

@@ -389,7 +389,7 @@ table exit_code(verdict: report.Verdict) -> u8 {
 }
 
 fn main() -> u8 {
-  options = cli.read<Options>("tighten") catch e { return cli.report(e) }
+  options = cli.read<Options>("tighten", reject_repeats: true) catch e { return cli.report(e) }
   settings = options.settings()
   outcome = run(options, settings) catch failure {
     return match failure {
