@@ -554,6 +554,30 @@ test "a second cue on a line isn't taken for a title" with scenarios {
   })
 }
 
+test "a cue that's joined onto a title isn't lost" with scenarios {
+  with_service(() => {
+    write_file("cues.txt", "# Sunday\n0:00 0:01 prayer Opening0:04 0:06 Prayer\n")
+    expect rerun("in.raw")
+      == refused("cue sheet, line 2: the title holds another cue, so put each on its own line")
+  })
+}
+
+test "a verse before a kind is still a title, and a comment is still a comment" with scenarios {
+  with_service(() => {
+    write_file(
+      "cues.txt",
+      "0:01 0:03 prayer John 3:16 prayer for Psalm 23 hymn\n#0:04 0:06 silence\n",
+    )
+    write_file("in.raw", by_turns([1000, 2000, 1000, 2000, 1000]))
+    ran = tighten("in.raw --slot 6.2 --min-pause 0.4 --edl -")
+    expect ran.exit_code == 0 and ran.stderr.contains("20 frames in 1 cut")
+    expect ran.stdout == edit_of([
+      "00:00:00:00 00:00:04:15 00:00:00:00 00:00:04:15",
+      "00:00:05:10 00:00:07:00 00:00:04:15 00:00:06:05",
+    ])
+  })
+}
+
 test "a bad cue sheet stops the run before anything is written" with scenarios {
   with_service(() => {
     write_file("cues.txt", "1 2 hymn\n\n4 3 prayer\n")
