@@ -125,6 +125,50 @@ test "a sheet protects just what its writer meant, or its first unclear line is 
   expect protection.passages == meant and unclear.is_empty()
 }
 
+table Title   | text: Str {
+  untitled    | ""
+  word        | " Opening"
+  accented    | " Å"
+  punctuated  | " Rejoice!"
+  number      | " Psalm 23"
+  verse       | " John 3:16"
+  verse_first | " John 3:16 prayer"
+}
+
+// A sheet of one line, which is a comment if it has no cue.
+data Sheet { cue: (Spelling, Title)?, has_mark: Bool, has_newline: Bool }
+type Sheets = List<Sheet> where it.size <= 4
+
+test "sheets that are joined lose no cue but to a comment, or else they're refused" (
+  sheets: Sheets,
+) {
+  var joined = "", meant = List<Span>(), is_plain = true
+  for index, sheet in sheets {
+    line_so_far = copy joined.trim_prefix(byte_order_mark).split('\n').last() else ""
+    if index > 0 and (sheet.has_mark or not line_so_far.is_empty()) { is_plain = false }
+    if sheet.has_mark { joined.add(byte_order_mark) }
+    if sheet.cue is some((spelling, title)) {
+      start = 750 + 100 * index
+      joined.add("{spelling.write(start)} {spelling.write(start + 95)} prayer{title.text}")
+      if spelling is :dotted_clock { is_plain = false }
+      if not line_so_far.starts_with("#") {
+        meant.push(Span { start: 1000 * start, end: 1000 * (start + 95) })
+      }
+    } else {
+      joined.add("# Sunday")
+    }
+
+    if sheet.has_newline { joined.add("\n") }
+  }
+
+  protection = read_sheet(joined, hour, in_milliseconds) catch _ {
+    expect not is_plain
+    return
+  }
+
+  expect protection.passages == meant
+}
+
 test "a page break between lines hides nothing, and is allowed" {
   expect read_sheet("1 2 hymn\n\u{c}3 4 prayer\n\u{c}", hour, in_milliseconds).passages.size == 2
 }
