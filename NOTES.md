@@ -66,7 +66,10 @@
   time is refused, as is an unknown kind. The sheet is required, but may be empty. Its lines may end
   in LF, CR LF or CR. A soft line break or a page break inside a line is refused.
 - A cue's time is refused if it has no colon and exactly two digits after its point, as 12.30 has.
-  An option's isn't. A title is refused if it has two times and a kind as consecutive words.
+  An option's isn't.
+- A title is refused if a word that ends in a digit is followed by a time and then a kind, even one
+  with a comment joined onto it, as in `prayer# Hymns`. So `John 3:16 prayer` is a good title, and
+  `1 John 3 16 prayer` isn't. A comment is never searched for a cue.
 - A WAV file is refused, as is audio on a standard stream that's a terminal. So is an output that
   is an input or another output, and audio or an edit that goes where standard error does, but any
   of them may be /dev/null. The edit may also share a terminal with the summary, by any name. An

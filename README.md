@@ -16,6 +16,9 @@ passage to protect. Times count from the start of the recording, and the kind is
     14:40    16:00    silence  Remembrance
     55:00    1:01:00  music
 
+If you join sheets, as with `cat`, end each with a newline. A cue that's joined onto a title is
+refused, but **one that's joined onto a comment is lost,** since it's then part of the comment.
+
 To fit a 61-minute recording into 58:30:
 
     tmp/tighten service.raw --running-time 1:01:00 --slot 58:30 --fps 29.97 \
@@ -176,7 +179,7 @@ Only tested:
   and the time that the summary says wasn't faded.
 - How long a frame is at each frame rate, which the proofs take from the code.
 - Reading a time or an option, that a good cue sheet is accepted, and that nothing else is protected.
-  That an unclear time or a second cue on a line is refused.
+  That an unclear time, a repeated option or a cue inside a title is refused.
 - The text of the two lists, their timecodes with the camera's start, the summary with the time that
   couldn't be saved, and the exit code. That the edit is given the audio's real length.
 - Saving the files, through kills, power cuts and a failing disk, and that no output spoils an input

@@ -111,9 +111,13 @@ fn is_kind(word: [u8]) -> Bool { kinds.any(known => word.equals_no_case_ascii(kn
 // 12.30 would be read as seconds, but it's also how many people write 12:30.
 fn is_unclear(time: [u8]) -> Bool { not time.has(':') and time.cut('.').1?.size == 2 }
 
+// Where sheets were joined with no newline between them, a cue's start may be the end of another
+// word, and its kind may run into the next sheet's opening comment.
 fn holds_cue(title: [[u8]]) -> Bool {
   for at in 2..title.size {
-    if is_time(title[at - 2]) and is_time(title[at - 1]) and is_kind(title[at]) { return true }
+    ends_in_digit = title[at - 2].last() is some('0'..='9')
+    kind = title[at].cut('#').0.cut_bytes(byte_order_mark).0
+    if ends_in_digit and is_time(title[at - 1]) and is_kind(kind) { return true }
   }
 
   false

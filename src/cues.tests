@@ -23,6 +23,11 @@ test "says what's wrong with a line" {
   expect read_line("10:05:00 10:08:00 prayer", hour) fails :past_the_end
 }
 
+test "a cue in a title is found though a comment is joined onto it" {
+  line = "0:00 0:10 prayer Opening0:20 0:30 prayer{each("", byte_order_mark)}# Hymns"
+  expect read_line(line, hour) fails :second_cue
+}
+
 test "the last cue may run past the end" {
   expect read_line("58:00 1:02:00 music", hour) is not none
 }
