@@ -236,6 +236,12 @@ fn stream(
     if succeeds and io.holds(input.name, contents) { took_all_of(contents, result, settings) }
   }
 
+  // However the audio ends, the filter gets as much as was read, and only a failed write loses it.
+  claim if fails { send failed }
+  claim if succeeds {
+    result.history.input.size + result.stray_bytes == input.position() + input.buffered().size
+  }
+
   claim if succeeds {
     settings.allows(result.spares, result.spare_frames, result.list.cuts.size)
   }
