@@ -25,6 +25,7 @@
 12. The fade-out changes neither the result's length nor any cut, so the picture stays in step.
 13. The fade-out changes nothing before the result's last N samples, where N is its length, and makes
     no sample louder.
+14. A stream that breaks off keeps all that was read of it, since it may be the only copy.
 
 ## Other rules
 - A *file* is a regular file that's named as the audio, even through a link such as /dev/stdin.
@@ -74,8 +75,7 @@
   is an input or another output, and audio or an edit that goes where standard error does, but any
   of them may be /dev/null. The edit may also share a terminal with the summary, by any name. An
   unfinished last sample is dropped and reported.
-- Audio with no whole sample is refused. A stream that breaks off later is still written, since it
-  may be the only copy.
+- Audio with no whole sample is refused. Nothing more is read from a stream after its first error.
 - Each named output is replaced whole or not at all: the audio, then the cut list, then the edit. So
   after exit code 3 or an interruption, new audio may sit beside an old list. An interrupted run may
   also leave a hidden temporary file, which the next run removes.

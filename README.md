@@ -50,7 +50,7 @@ be told from a pause, and may be cut unless they're on the cue sheet:
 | 1 | The outputs were written, but the result is still too long. |
 | 2 | An option, the cue sheet or the audio couldn't be used. The named outputs are as they were. |
 | 3 | An output couldn't be written. |
-| 4 | The outputs were written, but a stream was a second or more short or long, or the audio ended inside a sample. |
+| 4 | The outputs were written, but a stream ended in a read error or was a second or more short or long, or the audio ended inside a sample. |
 
 ## A file or a stream
 
@@ -65,6 +65,11 @@ this:
 - Its length is only known at the end. A file that's a second or more from `--running-time` is
   refused, since a wrong `--rate`, `--channels` or `--format` puts every cue in the wrong place. A
   stream is written regardless, and exits with 4.
+
+If a stream fails, as when its connection is reset, the recording ends there. Every output is written
+as if it had been closed, fade-out included. The summary gives the error, and the exit code is 4 even
+if the length is right. A file that can't be read is refused, and so is a stream that fails before
+its first whole sample.
 
 ## Fading out
 
@@ -146,8 +151,10 @@ exact terms):
   unless `--max-cuts` leaves it out.
 - The picture's edit shows every whole frame that isn't in a listed cut, once and in order, and no
   other. Its events follow each other with no gap, each earlier by just the cuts before it.
-- The verdict behind the exit code is never "fits" if the result is longer than the slot, or if the
-  audio is a second or more from its running time.
+- The verdict behind the exit code is never "fits" if the result is longer than the slot, if the
+  audio is a second or more from its running time, or if it ended in a read error.
+- Once cutting has begun, a read error doesn't stop a stream from being finished. As many bytes go
+  through as were read, and the error is kept for the verdict.
 
 Those proofs have these limits:
 - A *pause* there is a run of unprotected frames that the program took for quiet. Finding and
@@ -159,6 +166,7 @@ Those proofs have these limits:
 - They stop at the numbers, before those become the two lists, the summary and the exit code, and at
   the calls that read and write files.
 - They suppose that the recording doesn't change while it's read, and they don't rule out a crash.
+  After a read error, they count the bytes, but don't compare them with what was sent.
 
 Only tested:
 - Telling a pause from speech, on every channel, and that a file has the same pauses as a stream.
@@ -171,8 +179,10 @@ Only tested:
 - That a stream meets its slot: by a long pause just before the closing hymn, and by a sermon whose
   pauses are spread through it and have twice the spare time that's needed. It can miss a tighter
   slot, or an easy one if most of the spare time comes early.
-- Telling a file from a stream, refusing a file of the wrong length or audio with no sample, and
-  that a refused run leaves the named outputs alone.
+- Telling a file from a stream, refusing a file that has the wrong length or can't be read, refusing
+  audio with no sample, and that a refused run leaves the named outputs alone.
+- That a stream that fails at any byte after its first sample has the same outputs as one that's
+  closed there.
 - The sound of a crossfade. Its arithmetic is proved to stay between the two values that it mixes,
   but that it's given the right ones isn't.
 - That the cuts and both lists are the same with a fade-out as without, how far it delays a stream,

@@ -163,18 +163,23 @@ fn open_audio(path: Path?, settings: Settings) -> io.Reader {
     fail Failure.bad_input("--max-cuts can't know a stream's longest pauses, so name the file")
   }
 
+  // If a stream has a sample before it fails, `stream` keeps that and meets the same error.
+  width = settings.format.sample_bytes()
+  read_error = fill(edit input, max(width, 12))
+  if file_size(path, input) is not none or input.buffered().size < width { refuse_if(read_error) }
+
   // A header would be taken for sound, and shift every sample after it.
-  if input.fill(12) >= 12 and input.buffered()[8..].starts_with("WAVE") {
+  if input.buffered().size >= 12 and input.buffered()[8..].starts_with("WAVE") {
     fail Failure.bad_input("the audio is a WAV file, and has to be raw samples")
   }
 
   if file_size(path, input) is some(size)
-      and report.wrong_length(settings, size / settings.format.sample_bytes()) is some(why) {
+      and report.wrong_length(settings, size / width) is some(why) {
     fail Failure.bad_input(why)
   }
 
   // A dead source mustn't replace the last run's outputs with empty ones.
-  if input.fill(settings.format.sample_bytes()) < settings.format.sample_bytes() {
+  if input.buffered().size < width {
     fail Failure.bad_input("the audio is empty, or has less than one sample")
   }
 
@@ -194,9 +199,15 @@ fn read_cue_sheet(path: Path, running_time: Elapsed, timebase: Timebase) -> Prot
   }
 }
 
-// Returns how many bytes are buffered, which is less than `size` only at the end of the input.
-fn fill(edit input: io.Reader, size: Int) -> Int {
-  input.fill(size) catch e { fail Failure.bad_input("{e}") }
+// Reads until `size` bytes are buffered or the input ends. If an error ended it, that's returned,
+// and what came before it is still buffered.
+fn fill(edit input: io.Reader, size: Int) -> Text? {
+  _ = input.fill(size) catch e { return "{e}" }
+  none
+}
+
+fn refuse_if(read_error: Text?) {
+  if read_error is some(why) { fail Failure.bad_input(why) }
 }
 
 // Writes audio, and records for the claims that it was written.
@@ -233,11 +244,14 @@ fn stream(
   require input.position() == 0, input.end == system.no_limit
   claim if succeeds { result.keeps_the_rules(settings, protection) }
   claim every contents: List<u8> {
-    if succeeds and io.holds(input.name, contents) { took_all_of(contents, result, settings) }
+    if succeeds and result.read_error is none and io.holds(input.name, contents) {
+      took_all_of(contents, result, settings)
+    }
   }
 
   // However the audio ends, the filter gets as much as was read, and only a failed write loses it.
   claim if fails { send failed }
+  claim if succeeds { (result.read_error is not none) == (io.Reader.fill failed) }
   claim if succeeds {
     result.history.input.size + result.stray_bytes == input.position() + input.buffered().size
   }
@@ -250,6 +264,7 @@ fn stream(
   var tightener = Tightener(settings, protection)
   var tail = Tail(settings.fade_out * settings.format.sample_bytes())
   var sent: ProofOnly<List<u8>> = proof_only([])
+  var read_error: Text? = none
   loop {
     invariant tightener.settings == settings and tightener.protection == protection
     invariant input.name == name and input.end == system.no_limit
@@ -258,11 +273,19 @@ fn stream(
     invariant sent.size == 0 or tail.held().size == tail.limit
     invariant input.position() == tightener.input().size
     invariant every contents: List<u8> {
-      if io.holds(name, contents) { tightener.input().is_prefix_of(contents) }
+      if read_error is none and io.holds(name, contents) {
+        tightener.input().is_prefix_of(contents)
+      }
     }
 
+    invariant (read_error is not none) == (io.Reader.fill failed)
+
     size = tightener.next_frame_bytes()
-    if fill(edit input, size + tightener.lookahead_bytes()) < size { break }
+    if read_error is none {
+      read_error = fill(edit input, size + tightener.lookahead_bytes())
+    }
+
+    if input.buffered().size < size { break }
     ready = tightener.push(input.buffered()[..size], input.buffered()[size..])
     send(tail.push(ready), edit sent, write)
     input.skip(size)
@@ -283,7 +306,7 @@ fn stream(
   proof fade_out.completes(fade, outcome.list, protection, sent, tail.held(), ending)
   send(ending, edit sent, write)
   confirm_sent(sent, outcome, settings, protection)
-  Outcome { ..outcome, unfaded: fade.protected_samples() }
+  Outcome { ..outcome, unfaded: fade.protected_samples(), read_error }
 }
 
 // Runs a file through as a stream to measure it and its pauses, and then again to share the excess.
@@ -319,12 +342,14 @@ fn read_twice(
   }
 
   first = stream(edit input, Settings { ..settings, fade_out: 0 }, protection, _ => {})
+  refuse_if(first.read_error)
   _ = input.seek(0) catch e { fail Failure.bad_input("{e}") }
   offers = settings.max_cuts.map(max_cuts => longest.choose(first.spares, max_cuts))
   total_spare: Size = (offers else first.spares).sum()
   counted = Settings { ..settings, running_time: first.input_samples, total_spare, offers }
 
   outcome = stream(edit input, counted, protection, write)
+  refuse_if(outcome.read_error)
   if outcome.spare_frames != total_spare
       or outcome.input_samples != first.input_samples
       or (offers is not none and outcome.spares != first.spares) {

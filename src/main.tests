@@ -378,6 +378,29 @@ test "a file that loses its pause between the two readings is refused" with scen
   expect refusals > 0
 }
 
+test "a file that can't be read to its end is refused, in either reading" with scenarios {
+  var refusals = 0
+  for operation in 1..=40 {
+    with_service(() => {
+      (ran, _) = sim.pause_at_file_operation(
+        operation,
+        1m,
+        () => rerun("in.raw --running-time 6.5"),
+        _ => write_file("in.raw", service()[..13_000]),
+      )
+
+      // Only a file that shrinks after it's opened, and before it has been read twice, fails a
+      // read.
+      if ran.exit_code != 0 {
+        refusals += 1
+        expect ran == refused("{io.error("in.raw", :busy)}")
+      }
+    })
+  }
+
+  expect refusals > 0
+}
+
 test "a file whose longest pause changes between the two readings is refused" with scenarios {
   var refusals = 0
   for operation in 1..=40 {

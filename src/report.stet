@@ -62,9 +62,11 @@ pub fn verdict(settings: Settings, outcome: Outcome) -> Verdict {
   }
 
   claim (result is :ended_early)
-    == (outcome.stray_bytes > 0
+    == (outcome.read_error is not none
+      or outcome.stray_bytes > 0
       or settings.running_time - outcome.input_samples >= settings.timebase.sample_rate)
 
+  if outcome.read_error is not none { return :ended_early }
   if is_short(settings, outcome.input_samples) or outcome.stray_bytes > 0 { return :ended_early }
   if is_long(settings, outcome.input_samples) { return :ran_long }
   if outcome.output_samples() > settings.slot { :too_long } else { :fits }
@@ -86,6 +88,8 @@ pub fn summary(settings: Settings, outcome: Outcome) -> Text {
     comparison = if extra > 0 { "longer" } else { "shorter" }
     lines.push("The audio is {length(timebase, extra.abs())} {comparison} than --running-time.")
   }
+
+  if outcome.read_error is some(why) { lines.push("Couldn't read any more of {why}") }
 
   if outcome.stray_bytes > 0 {
     lines.push("The audio ends in part of a sample. Check --format and --channels.")

@@ -103,10 +103,11 @@ spec fn Tightener.withheld(self) -> Int { @pause_audio.size + @bytes_in(@list.sa
 pub data Outcome {
   list: CutList,
   input_samples: Size,
-  stray_bytes: Size,   // Those of an unfinished last sample, which is dropped.
-  spares: List<Size>,  // What each pause could spare, unless that's nothing.
-  spare_frames: Size,  // How much of that they were allowed to give.
-  unfaded: Size = 0,   // The protected samples that the fade-out left as they were.
+  stray_bytes: Size,         // Those of an unfinished last sample, which is dropped.
+  spares: List<Size>,        // What each pause could spare, unless that's nothing.
+  spare_frames: Size,        // How much of that they were allowed to give.
+  unfaded: Size = 0,         // The protected samples that the fade-out left as they were.
+  read_error: Text? = none,  // What ended the audio, if it wasn't closed.
   history: ProofOnly<History> = proof_only(History {}),
 }
 
