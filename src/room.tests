@@ -104,3 +104,42 @@ test "only digital silence is quiet within 12 dB of the loudest sound so far" (
     }
   }
 }
+
+// In frames, at 25 a second. Both are drawn near their limits: a fifth of a second, and a minute.
+type SilentFrames = Int where 1 <= it <= 7 or it == 1600
+type SoundingFrames = Int where 1 <= it <= 12 or 1490 <= it <= 1502
+data Gap { frames: SilentFrames, is_on_both: Bool, then_loud: SoundingFrames }
+type Gaps = List<Gap> where it.size <= 6
+
+test "only digital silence is quiet from a second mute in a minute, until a minute has none" (
+  leader: u8,
+  gaps: Gaps,
+) {
+  var room = Room(25, 6, 2)
+  for _ in 0..leader { room.hear([-120.0, -120.0]) }
+
+  // Whatever was taken for the room, a level below it is quiet unless the rule says otherwise.
+  for level in [-10.0, -10.0, -40.0, -40.0] {
+    for _ in 0..5 { room.hear([level, level]) }
+  }
+
+  var now = 0, mutes = List<(Int, Int)>()
+  for gap in gaps {
+    for _ in 0..gap.frames {
+      room.hear([-120.0, if gap.is_on_both { -90.0 } else { -10.0 }])
+    }
+
+    if gap.is_on_both and gap.frames >= 5 { mutes.push((now, now + gap.frames)) }
+    now += gap.frames
+
+    for _ in 0..gap.then_loud {
+      room.hear([-10.0, -10.0])
+      is_gated = mutes.last_items(2) is [(_, first_end), (second_start, second_end)]
+        and second_start - first_end < 1500
+        and now - second_end < 1500
+      expect room.is_quiet([-120.0, -89.0]) == not is_gated
+      expect room.is_quiet([-120.0, -90.0])
+      now += 1
+    }
+  }
+}
