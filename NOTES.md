@@ -62,6 +62,9 @@
 - Digital silence on every channel is a mute, and isn't the room. On just some, it's their room, as
   it would be behind a noise gate. So the pauses are left in the ten seconds before one channel is
   muted, and in the minute after it's opened.
+- For README.md's rule on two mutes, a mute is measured in whole unprotected frames. Two are in one
+  minute if less than a minute lies between them, and the minute with none counts from the last one's
+  end. A cue's time and its silence don't count, but its sound ends a mute or a blank leader.
 - The pauses in the minute after a fade-in are left, as are many in a room that hovers at -90 dBFS.
 - Cues may overlap, come in any order and run past the end. One that starts at or after the running
   time is refused, as is an unknown kind. The sheet is required, but may be empty. Its lines may end

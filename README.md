@@ -44,6 +44,11 @@ be told from a pause, and may be cut unless they're on the cue sheet:
 - Soft speech that runs for over ten seconds with no gap, when the room hasn't been heard in the
   last minute.
 
+Loudness can't tell a noise gate from a muted desk, so there's one rule for both. **After two mutes in
+one unprotected minute, only digital silence is a pause,** until such a minute passes with no mute. A
+mute is a fifth of a second or more of digital silence (-90 dBFS or less) on every channel, other
+than a blank leader. After a single mute, the room's noise is still a pause.
+
 | Exit code | Meaning |
 |-|-|
 | 0 | The result fits the slot. |
@@ -169,7 +174,7 @@ Those proofs have these limits:
   After a read error, they count the bytes, but don't compare them with what was sent.
 
 Only tested:
-- Telling a pause from speech, on every channel, and that a file has the same pauses as a stream.
+- Telling a pause from speech, on every channel and behind a noise gate, and that a file has the same pauses as a stream.
 - Sharing the excess in proportion. For a file, the arithmetic of a share is proved to be within a
   frame, but that each pause's cut is that share isn't.
 - Which pauses `--max-cuts` cuts: the longest, and the earlier of equal ones. That it refuses a

@@ -541,6 +541,33 @@ test "after one mute, the room is still a pause" with scenarios {
   })
 }
 
+// Whether a second of the room is taken for a pause, soon after these levels.
+fn cuts_room_after(levels: [(Level, Int)], cue_sheet: Str) -> Bool {
+  ending: List<(Level, Int)> = [(:loud, 1000), (:room, 1000), (:loud, 1000)]
+  expect tighten_levels(levels + ending, "0", cue_sheet).exit_code == 1
+  read_file("out.raw")?.ends_with("zz  " + "!aaa".repeat(500) + "zz  ".repeat(500)) == false
+}
+
+test "a cue's time and mutes don't count toward a gate, but its sound ends a silence"
+    with scenarios {
+  with_service(() => {
+    // The second mute is cued.
+    expect cuts_room_after(first_mute + [(:mute, 1000)], "17 18 silence")
+
+    // A long hymn neither keeps two mutes apart, nor passes the minute after them.
+    expect not cuts_room_after(first_mute + [(:loud, 70_000), (:mute, 1000)], "17 87 hymn")
+    expect not cuts_room_after(first_mute + [(:mute, 1000), (:loud, 70_000)], "18 88 hymn")
+
+    // There's a mute on each side of a hymn, but just one around a cued silence.
+    expect not cuts_room_after(first_mute + [(:mute, 1000)], "15 17 hymn")
+    expect cuts_room_after(first_mute, "14.4 14.6 silence")
+
+    // Silence is a blank leader only if no sound came before it.
+    expect cuts_room_after([(Level.mute, 2000)].list() + first_mute, "0 1 silence")
+    expect not cuts_room_after([(Level.loud, 1000), (:mute, 1000)].list() + first_mute, "0 1 hymn")
+  })
+}
+
 test "exits with 4 if the stream breaks off" with scenarios {
   size = each(2, 8000, 13_999)
   with_service(() => { expect tighten("", service()[..size]).exit_code == 4 })

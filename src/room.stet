@@ -5,6 +5,8 @@
 //
 // Each channel has a background of its own as well, or one channel's hum would hide another's
 // voice. They're all believed at once, since a channel with only hum never has anything louder.
+import ./gate { Gate }
+import ./pcm { Format }
 
 // Levels are in decibels below full scale.
 pub const digital_silence = -90.0
@@ -27,6 +29,7 @@ pub type Room {
   peaks: Deque<List<F64>> = Deque(),  // Each channel's loudest frame in each remembered stretch.
   threshold: F64 = digital_silence,   // For whichever channel is loudest.
   channel_thresholds: List<F64>,
+  gate: Gate,
 }
 
 pub fn Room.new(frames_per_second: Int, margin: Margin, channels: Size) -> Room {
@@ -34,6 +37,7 @@ pub fn Room.new(frames_per_second: Int, margin: Margin, channels: Size) -> Room 
     margin: F64(margin),
     stretch_frames: frames_in_stretch(frames_per_second),
     channel_thresholds: List.filled(channels, digital_silence),
+    gate: Gate(frames_in_stretch(frames_per_second), 60 * frames_per_second),
   }
 }
 
@@ -41,10 +45,19 @@ fn loudest_of(levels: [F64]) -> F64 {
   levels.max_by(level => level) else panic("a frame has a channel, and a stretch has a frame")
 }
 
-// Learns from each channel's level in the next frame.
+fn is_silent(levels: [F64]) -> Bool { loudest_of(levels) <= digital_silence }
+
+// A protected frame isn't learned from, but its sound still ends a mute or a blank leader.
+pub fn Room.pass_over(edit self, format: Format, frame: [u8]) {
+  if @gate.is_in_silence() and not is_silent(format.levels(frame)) { @gate.end_silence() }
+}
+
+// Learns from each channel's level in the next unprotected frame.
 pub fn Room.hear(edit self, levels: [F64]) {
+  @gate.hear(is_silent(levels))
+
   // A blank leader, before the microphones were opened, says nothing about the room.
-  if @peaks.is_empty() and loudest_of(levels) <= digital_silence { return }
+  if @peaks.is_empty() and is_silent(levels) { return }
 
   @stretch.push(levels)
   if @stretch.size < @stretch_frames { return }
@@ -86,6 +99,8 @@ fn adjust(edit threshold: F64, wanted: F64, may_rise: Bool) {
 }
 
 pub fn Room.is_quiet(self, levels: [F64]) -> Bool {
+  if @gate.is_suspected() { return is_silent(levels) }
+
   for channel, level in levels {
     if level > @threshold or level > @channel_thresholds[channel] { return false }
   }

@@ -193,7 +193,10 @@ pub fn Tightener.push(edit self, frame: [u8], following: [u8]) -> List<u8> {
   }
 
   @lookahead.advance(following)
-  if @protection.touches(@next_frame()) { return @pass_through(frame) }
+  if @protection.touches(@next_frame()) {
+    @room.pass_over(@settings.format, frame)
+    return @pass_through(frame)
+  }
 
   levels = @settings.format.levels(frame)
   @room.hear(levels)
