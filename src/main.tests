@@ -568,6 +568,21 @@ test "a cue's time and mutes don't count toward a gate, but its sound ends a sil
   })
 }
 
+test "soft speech isn't cut just after the room was heard, wherever that was" with scenarios {
+  opening = each(2000, 2040)
+  with_service(() => {
+    ran = tighten_levels(
+      [(:loud, opening), (:room, 300), (:soft, 17_100 - opening), (:room, 1000), (:loud, 3000)],
+      "19",
+    )
+    expect ran.exit_code == 1 and ran.stderr.contains("Couldn't save 0:00:01.800")
+    expect ran.stdout == edit_of([
+      "00:00:00:00 00:00:17:15 00:00:00:00 00:00:17:15",
+      "00:00:18:05 00:00:21:10 00:00:17:15 00:00:20:20",
+    ])
+  })
+}
+
 test "exits with 4 if the stream breaks off" with scenarios {
   size = each(2, 8000, 13_999)
   with_service(() => { expect tighten("", service()[..size]).exit_code == 4 })
