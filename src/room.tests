@@ -143,3 +143,49 @@ test "only digital silence is quiet from a second mute in a minute, until a minu
     }
   }
 }
+
+type FrameRate = Int where it is 1 | 5 | 24 | 25 | 30 | 60
+type Voice = Int where -80 <= it <= 0
+type FewFrames = Int where 1 <= it <= 14
+data Burst { left: Voice, right: Voice, frames: FewFrames }
+type Bursts = List<Burst> where it.size <= 20
+
+test "nothing is quiet that's over the margin above any fifth of a second that was heard" (
+  bursts: Bursts,
+  frames_per_second: FrameRate,
+  margin: Margin,
+) {
+  fifth = frames_per_second.ceil_div(5)
+  frames = bursts.flat_map(burst => List.filled(burst.frames, [burst.left, burst.right]))
+  var room = Room(frames_per_second, margin, 2)
+  for index, frame in frames.first_items(60 * frames_per_second) {
+    room.hear([F64(frame[0]), F64(frame[1])])
+    for end in fifth..=index + 1 {
+      left = frames[end - fifth..end].map(levels => levels[0]).max() else panic("no frame")
+      right = frames[end - fifth..end].map(levels => levels[1]).max() else panic("no frame")
+      expect not room.is_quiet([F64(left + margin + 1), -120.0])
+      expect not room.is_quiet([-120.0, F64(right + margin + 1)])
+    }
+  }
+}
+
+// At 25 frames a second, it has heard each level for so many frames.
+fn room_after_frames(sounds: [(F64, Int)]) -> Room {
+  var room = Room(25, 6, 1)
+  for (level, frames) in sounds {
+    for _ in 0..frames { room.hear([level]) }
+  }
+
+  room
+}
+
+test "a fifth of a second is the room for a minute wherever it starts, and less than that isn't" {
+  (gap, since, is_room) = each((5, 10, true), (5, 1499, true), (5, 1500, false), (4, 10, false))
+  room = room_after_frames([(-10.0, each(50..55)), (-65.0, gap), (-10.0, since - 10), (-40.0, 10)])
+  expect room.is_quiet([-65.0]) and room.is_quiet([-40.0]) == not is_room
+}
+
+test "the frames that a mute starts and ends in don't hide the room, wherever they are" {
+  sounds = [(-20.0, each(50..55)), (-60.0, 25), (-75.0, 1), (-120.0, each(25..30)), (-75.0, 1)]
+  expect room_after_frames(sounds.list() + [(-60.0, 25)]).is_quiet([-60.0])
+}
