@@ -13,8 +13,8 @@
 3. Every cut is a whole number of video frames, so the picture stays in step with the sound. At 29.97,
    where a frame isn't a whole number of samples, that's to within one sample over all the cuts.
 4. The listed cuts add up exactly to the difference in running time.
-5. Only pauses are cut, and by no more than the slot needs. A file goes by its real length. A stream
-   has to trust the stated running time until it ends.
+5. Only pauses are cut, within the limits that README.md gives, and by no more than the slot needs. A
+   file goes by its real length. A stream has to trust the stated running time until it ends.
 6. If the result is still too long for the slot, I'm told by how much.
 7. Nothing is cut while any channel is more than the margin above its own room.
 8. A file meets its slot whenever its pauses can spare enough, in as many cuts as `--max-cuts` allows.
@@ -51,8 +51,11 @@
   last. They don't change the exit code.
 - A pause with over a minute to spare is treated as several. Each keeps the minimum, and counts
   toward `--max-cuts`.
-- The room is the quietest fifth of a second in the last unprotected minute. Until both the room and
-  something much louder have been heard, only digital silence (-90 dBFS or less) is a pause.
+- The room is the quietest fifth of a second in the last unprotected minute, starting on any frame.
+  A fifth is rounded up to whole frames, and this minute is 300 of them, so 62.5 s at 24 frames a
+  second. One that's silent in all but one of several frames isn't the room, since that frame may be
+  a mute's edge. Until both the room and something much louder have been heard, only digital silence
+  (-90 dBFS or less) is a pause.
 - A frame isn't quiet if a fifth of a second within the next ten seconds is more than the margin
   below it, unless it's digital silence. That spares a soft voice that has passed for the room. It
   also leaves the pauses in the ten seconds before a mute or a recorded fade-out, and puts a pipe's

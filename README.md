@@ -38,11 +38,13 @@ If it says "Couldn't save" instead, try a lower `--min-pause` (0.5 seconds), or 
 An option that's given twice is refused, so put all the cues on one sheet.
 
 Pauses are found by loudness alone, so lower `--margin` if a voice is barely louder than the room.
-Each channel has a room of its own, so hum on one doesn't hide a voice on another. Two things can't
-be told from a pause, and may be cut unless they're on the cue sheet:
-- Soft music.
-- Soft speech that runs for over ten seconds with no gap, when the room hasn't been heard in the
-  last minute.
+Each channel has a room of its own, so hum on one doesn't hide a voice on another.
+
+**Where the room isn't heard, soft speech or music of any length may be cut,** unless it's on the cue
+sheet. Six seconds of soft speech between two hymns can be. A sound that's more than the margin above
+the room is safe if the room was heard in the last unprotected minute. That takes a gap of a fifth of
+a second, in whole frames, wherever it starts. Room inside a cue doesn't count as heard, and nor does
+a mute. A sound is also spared in the ten seconds before a gap that's more than the margin below it.
 
 Loudness can't tell a noise gate from a muted desk, so there's one rule for both. **After two mutes in
 one unprotected minute, only digital silence is a pause,** until such a minute passes with no mute. A
