@@ -1,14 +1,11 @@
 # Notes
 
 ## Open questions
-- May `--fade-out` fade a protected passage, such as a closing hymn? The ticket fades all of the
-  last N samples, but it doesn't lift rule 1, so protected samples are left as they are. A result
-  that ends inside a cue then still ends at full level, and the level steps where a cue starts or
-  ends inside the fade. To fade a hymn today, end its cue before the fade starts.
+None.
 
 ## Rules that must always hold
-1. A prayer, a hymn or an intentional silence comes through sample for sample. A cue that I give is
-   protected, or the run is refused.
+1. A prayer, a hymn or an intentional silence comes through sample for sample, even inside the
+   fade-out. A cue that I give is protected, or the run is refused. A comment is never a cue.
 2. No pause is cut below the minimum length.
 3. Every cut is a whole number of video frames, so the picture stays in step with the sound. At 29.97,
    where a frame isn't a whole number of samples, that's to within one sample over all the cuts.

@@ -1,5 +1,8 @@
 # Reviews
 
+Bugs 2, 3, 6, 7 and 8 have since been fixed, and README.md now gives bug 1 as a limit. The owner has
+decided that a protected passage is never faded.
+
 ## 2027-01-08, after the fade-out
 
 I ran 250 random services, as files and as streams, with and without `--fade-out`, in all three
