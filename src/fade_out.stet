@@ -103,8 +103,6 @@ pub proof fn completes(
 
   claim fades_out(list, protection, fade.format, fade.length, released + held, released + faded)
 
-  prove (released + held).size / width == fade.end
-
   prove every at in start..fade.end {
     sample_of(released + held, at, fade.format) == sample_of(held, at - start, fade.format)
       and sample_of(released + faded, at, fade.format) == sample_of(faded, at - start, fade.format)
