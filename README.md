@@ -49,7 +49,7 @@ a mute. A sound is also spared in the ten seconds before a gap that's more than 
 Loudness can't tell a noise gate from a muted desk, so there's one rule for both. **After two mutes in
 one unprotected minute, only digital silence is a pause,** until such a minute passes with no mute. A
 mute is a fifth of a second or more of digital silence (-90 dBFS or less) on every channel, other
-than a blank leader. After a single mute, the room's noise is still a pause.
+than a blank leader. A single mute doesn't start this rule.
 
 | Exit code | Meaning |
 |-|-|
@@ -176,7 +176,8 @@ Those proofs have these limits:
   After a read error, they count the bytes, but don't compare them with what was sent.
 
 Only tested:
-- Telling a pause from speech, on every channel and behind a noise gate, and that a file has the same pauses as a stream.
+- Telling a pause from speech, on every channel and behind a noise gate, and that a file has the
+  same pauses as a stream.
 - Sharing the excess in proportion. For a file, the arithmetic of a share is proved to be within a
   frame, but that each pause's cut is that share isn't.
 - Which pauses `--max-cuts` cuts: the longest, and the earlier of equal ones. That it refuses a
