@@ -419,7 +419,7 @@ table exit_code(verdict: report.Verdict) -> u8 {
   :ran_long    => 4
 }
 
-fn main() -> u8 {
+pub fn main() -> u8 {
   options = cli.read<Options>("tighten", reject_repeats: true) catch e { return cli.report(e) }
   settings = options.settings()
   outcome = run(options, settings) catch failure {

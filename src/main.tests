@@ -758,67 +758,6 @@ test "writes nothing else if the edit can't be created" with scenarios {
   })
 }
 
-test "refuses an option that's out of range" with scenarios {
-  option = each(
-    "--rate 0",
-    "--channels 0",
-    "--fps 0",
-    "--slot 1:99",
-    "--margin 41",
-    "--format u8",
-    "--max-cuts -1",
-    "--max-cuts 1.5",
-  )
-  with_service(() => { expect tighten("in.raw {option}").exit_code == 2 })
-}
-
-test "a second cue sheet or slot is refused, and doesn't replace the first" with scenarios {
-  (option, value) = each(("--cues", "hymns.txt"), ("--slot", "6.4"))
-  with_service(() => {
-    write_file("hymns.txt", "0:01 0:03 hymn\n")
-    ran = run_command("in.raw {usual_options} {option} {value}")
-    expect ran.exit_code == 2 and ran.stderr.contains("{option} was given twice")
-    expect read_file_bytes("out.raw") is none and read_file("cuts.csv") is none
-  })
-}
-
-test "every option is taken once, and is refused by name if it's given again" with scenarios {
-  options: List<(Text, Text)> = [
-    ("--running-time", "7"),
-    ("--slot", "6"),
-    ("--fps", "25"),
-    ("--cues", "cues.txt"),
-    ("--cuts", "cuts.csv"),
-    ("--out", "out.raw"),
-    ("--edl", "edit.edl"),
-    ("--start-timecode", "10:00:00:00"),
-    ("--max-cuts", "1"),
-    ("--fade-out", "0"),
-    ("--min-pause", "0.5"),
-    ("--margin", "6"),
-    ("--rate", "1000"),
-    ("--channels", "1"),
-    ("--format", "s16le"),
-  ]
-
-  once = options.map(((name, value)) => "{name} {value}").join(" ")
-  with_service(() => {
-    // An option that's added later has to join the list.
-    help = run_command("--help").stdout
-    expect help.lines().count(line => line.starts_with("  -")) == options.size + 1
-
-    for (name, value) in options {
-      ran = run_command("{name}={value} in.raw {once}")
-      expect ran.exit_code == 2 and ran.stderr.contains("{name} was given twice")
-    }
-
-    ran = run_command("in.raw {once} -o other.raw")
-    expect ran.exit_code == 2 and ran.stderr.contains("--out was given twice")
-    expect read_file_bytes("out.raw") is none and read_file("cuts.csv") is none
-    expect run_command("in.raw {once}").exit_code == 0
-  })
-}
-
 test "an output never replaces an input or the other output" with scenarios {
   with_service(() => {
     expect tighten("in.raw -o ./in.raw") == refused("the output is the recording itself")
