@@ -4,7 +4,6 @@ import system { FakeDisk, FakeEnv, FakeLog, FakeStdout, FsError }
 import unix { FakeStderr, FakeTerminal }
 import server/scenarios { CommandResult, read_file, read_file_bytes, run_command, write_file }
 import ./cuts { Cut }
-import ./elapsed { clock_text }
 import ./pcm { Channels, Encoding }
 import ./recordings { Part, Video, noise, record }
 import ./services { Plan, Service, Source, Studio, advice }
@@ -429,158 +428,6 @@ test "a file whose longest pause changes between the two readings is refused" wi
   }
 
   expect refusals > 0
-}
-
-test "listens far enough ahead to spare nine seconds of soft words" with scenarios {
-  words = noise(-12, 1000) + noise(-34, 9000)
-  with_service(() => {
-    write_file("cues.txt", "")
-    expect tighten("--running-time 12 --slot 11", words + noise(-54, 2000)).exit_code == 0
-    expect read_file_bytes("out.raw")?.starts_with(words) == true
-  })
-}
-
-// The right channel hums at -38 dB. The left is at -60 dB in a gap, and -40 dB for the soft words.
-fn over_hum(gap_ms: Int) -> Text {
-  loud = "zzaa  ad".repeat(500)
-  soft = "aaaaacad".repeat(500)
-  gap = "!aaaaaad".repeat(gap_ms / 2)
-  "!aaaaaad".repeat(200) + loud + gap + soft + gap + loud
-}
-
-test "soft words on the left aren't cut while the right hums" with scenarios {
-  with_service(() => {
-    write_file("cues.txt", "")
-    write_file("in.raw", over_hum(1000))
-    ran = tighten("in.raw --channels 2 --running-time 5.4 --slot 3.4 --min-pause 0.4")
-    expect ran.exit_code == 1 and ran.stderr.ends_with("Couldn't save 0:00:00.800 (20 frames).\n")
-    expect read_file("out.raw") == over_hum(400)
-  })
-}
-
-// Two samples of each. They're at about -9, -42 and -60 dB, and digital silence.
-table Level | text: Str {
-  loud      | "zz  "
-  soft      | "aaac"
-  room      | "!aaa"
-  mute      | "...."
-}
-
-// Plays each level for so many milliseconds, and prints the edit.
-fn tighten_levels(levels: [(Level, Int)], slot: Str, cue_sheet: Str = "") -> CommandResult {
-  write_file("cues.txt", cue_sheet)
-  write_file("in.raw", levels.map(((level, ms)) => level.text.repeat(ms / 2)).join(""))
-  running_time = clock_text(levels.sum(((_, ms)) => ms))
-  tighten("in.raw --running-time {running_time} --slot {slot} --min-pause 0.4 --edl -")
-}
-
-test "behind a noise gate, soft last words aren't cut" with scenarios {
-  var levels: List<(Level, Int)> = [(:loud, 2000), (:soft, 1000)]
-  for _ in 0..3 { levels.extend([(:mute, 1000), (:loud, 3000)]) }
-  levels.extend([(:mute, 1000), (:soft, 4000)])
-  with_service(() => {
-    ran = tighten_levels(levels, "16")
-    expect ran.exit_code == 1 and ran.stderr.contains("Couldn't save 0:00:01.600")
-    expect ran.stdout == edit_of([
-      "00:00:00:00 00:00:03:05 00:00:00:00 00:00:03:05",
-      "00:00:03:20 00:00:07:05 00:00:03:05 00:00:06:15",
-      "00:00:07:20 00:00:11:05 00:00:06:15 00:00:10:00",
-      "00:00:11:20 00:00:15:05 00:00:10:00 00:00:13:10",
-      "00:00:15:20 00:00:20:00 00:00:13:10 00:00:17:15",
-    ])
-  })
-}
-
-test "behind a noise gate, a soft second doesn't cost the last words ten minutes later"
-    with scenarios {
-  gap = List.filled(2000, u8(0))
-  phrase = gap + noise(-12, 3000)
-  var audio = noise(-12, 2000) + noise(-34, 1000)
-  for _ in 0..150 { audio.extend(phrase) }
-  with_service(() => {
-    write_file("cues.txt", "")
-    write_file("in.raw", audio + gap + noise(-34, 4000))
-    expect tighten("in.raw --running-time 608 --slot 538").exit_code == 0
-    expect read_file_bytes("out.raw")?.ends_with(noise(-34, 4000)) == true
-  })
-}
-
-// The room is learned, and then there's a mute from 0:14 to 0:15.
-const first_mute: List<(Level, Int)> = [
-  (:loud, 2000),
-  (:room, 400),
-  (:loud, 11_600),
-  (:mute, 1000),
-  (:loud, 2000),
-]
-
-test "after two mutes, the room isn't a pause until a minute has passed" with scenarios {
-  levels = first_mute
-    + [(:mute, 1000), (:loud, 22_000), (:room, 1000), (:loud, 44_000), (:room, 1000), (:loud, 1000)]
-  with_service(() => {
-    ran = tighten_levels(levels, "85")
-    expect ran.exit_code == 1 and ran.stderr.contains("Couldn't save 0:00:00.200")
-    expect ran.stdout == edit_of([
-      "00:00:00:00 00:00:14:05 00:00:00:00 00:00:14:05",
-      "00:00:14:20 00:00:17:05 00:00:14:05 00:00:16:15",
-      "00:00:17:20 00:01:25:05 00:00:16:15 00:01:24:00",
-      "00:01:25:20 00:01:27:00 00:01:24:00 00:01:25:05",
-    ])
-  })
-}
-
-test "after one mute, the room is still a pause" with scenarios {
-  with_service(() => {
-    ran = tighten_levels(first_mute + [(:room, 1000), (:loud, 1000)], "17.8")
-    expect ran.exit_code == 0 and ran.stderr.contains("30 frames in 2 cuts")
-    expect ran.stdout == edit_of([
-      "00:00:00:00 00:00:14:05 00:00:00:00 00:00:14:05",
-      "00:00:14:20 00:00:17:05 00:00:14:05 00:00:16:15",
-      "00:00:17:20 00:00:19:00 00:00:16:15 00:00:17:20",
-    ])
-  })
-}
-
-// Whether a second of the room is taken for a pause, soon after these levels.
-fn cuts_room_after(levels: [(Level, Int)], cue_sheet: Str) -> Bool {
-  ending: List<(Level, Int)> = [(:loud, 1000), (:room, 1000), (:loud, 1000)]
-  expect tighten_levels(levels + ending, "0", cue_sheet).exit_code == 1
-  read_file("out.raw")?.ends_with("zz  " + "!aaa".repeat(500) + "zz  ".repeat(500)) == false
-}
-
-test "a cue's time and mutes don't count toward a gate, but its sound ends a silence"
-    with scenarios {
-  with_service(() => {
-    // The second mute is cued.
-    expect cuts_room_after(first_mute + [(:mute, 1000)], "17 18 silence")
-
-    // A long hymn neither keeps two mutes apart, nor passes the minute after them.
-    expect not cuts_room_after(first_mute + [(:loud, 70_000), (:mute, 1000)], "17 87 hymn")
-    expect not cuts_room_after(first_mute + [(:mute, 1000), (:loud, 70_000)], "18 88 hymn")
-
-    // There's a mute on each side of a hymn, but just one around a cued silence.
-    expect not cuts_room_after(first_mute + [(:mute, 1000)], "15 17 hymn")
-    expect cuts_room_after(first_mute, "14.4 14.6 silence")
-
-    // Silence is a blank leader only if no sound came before it.
-    expect cuts_room_after([(Level.mute, 2000)].list() + first_mute, "0 1 silence")
-    expect not cuts_room_after([(Level.loud, 1000), (:mute, 1000)].list() + first_mute, "0 1 hymn")
-  })
-}
-
-test "soft speech isn't cut just after the room was heard, wherever that was" with scenarios {
-  opening = each(2000, 2040)
-  with_service(() => {
-    ran = tighten_levels(
-      [(:loud, opening), (:room, 300), (:soft, 17_100 - opening), (:room, 1000), (:loud, 3000)],
-      "19",
-    )
-    expect ran.exit_code == 1 and ran.stderr.contains("Couldn't save 0:00:01.800")
-    expect ran.stdout == edit_of([
-      "00:00:00:00 00:00:17:15 00:00:00:00 00:00:17:15",
-      "00:00:18:05 00:00:21:10 00:00:17:15 00:00:20:20",
-    ])
-  })
 }
 
 test "exits with 4 if the stream breaks off" with scenarios {

@@ -56,3 +56,27 @@ pub fn interleave(channels: [List<u8>]) -> List<u8> {
 
   audio
 }
+
+// Two 16-bit samples of each, spelled as text. They're at about -9, -38, -42 and -60 dB, and
+// digital silence.
+pub table Level | text: Str {
+  loud          | "zz  "
+  hum           | "aaad"
+  soft          | "aaac"
+  room          | "!aaa"
+  mute          | "...."
+}
+
+pub type Levels = List<(Level, Int)>
+
+// Plays each level for an even number of samples, in one channel.
+pub fn play(levels: [(Level, Int)]) -> List<u8> {
+  levels.flat_map(((level, samples)) => level.text.repeat(samples / 2).into_bytes())
+}
+
+// Plays loud sound and digital silence by turns.
+pub fn by_turns(lengths: [Int]) -> List<u8> {
+  play(
+    List.filled_by(lengths.size, at => (if at % 2 == 0 { Level.loud } else { :mute }, lengths[at]))
+  )
+}

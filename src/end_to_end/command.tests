@@ -111,3 +111,10 @@ pub fn command_line(setup: Setup, arguments: Str = "") -> Text {
 
   (values.map((name, value) => "{name} {value}") + [operand]).join(" ")
 }
+
+// The picture's edit with these events, each given as its four timecodes.
+pub fn edl_of(events: [Str]) -> Text {
+  var text = "TITLE: TIGHTEN\nFCM: NON-DROP FRAME\n\n"
+  for index, times in events { text.add("00{index + 1}  AX       V     C        {times}\n") }
+  text
+}
