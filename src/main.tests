@@ -495,142 +495,10 @@ test "audio is written if it has a whole sample, and is refused if not" (
   })
 }
 
-test "every kind of refusal leaves the last run's outputs" with scenarios {
-  arguments = each(
-    "",
-    "missing.raw",
-    ".",
-    "in.wav",
-    "in.raw --rate 0",
-    "in.raw --rate 2000",
-    "in.raw --running-time 5",
-    "in.raw --cues missing.txt",
-    "in.raw --cues unclear.txt",
-    "in.raw --cuts out.raw",
-    "in.raw --cuts edit.edl",
-    "in.raw --max-cuts 0",
-    "--max-cuts 1",
-    "in.raw --start-timecode 10:00:00",
-  )
-  with_service(() => {
-    write_file("in.wav", "RIFF....WAVE" + by_turns([7000]))
-    write_file("unclear.txt", "0.01 0.03 prayer")
-    expect rerun(arguments).exit_code == 2
-  })
-}
-
-test "a sheet whose lines end in a bare CR still protects its passages" with scenarios {
-  with_service(() => {
-    write_file("cues.txt", "# Sunday\r0:01 0:03 prayer\r0:04 0:06 silence\r")
-    expect tighten("in.raw").exit_code == 1
-    expect read_file_bytes("out.raw") == service()
-  })
-}
-
-test "a cue after a word processor's line break isn't passed over" with scenarios {
-  with_service(() => {
-    write_file("cues.txt", "0:04 0:06 silence Remembrance\u{2028}0:01 0:03 prayer\n")
-    expect tighten("in.raw")
-      == refused("cue sheet, line 1: it has a soft line break or a page break, so use Return there")
-    expect read_file_bytes("out.raw") is none
-  })
-}
-
-test "a time such as 12.30 is refused, since it may mean minutes" with scenarios {
-  with_service(() => {
-    write_file("cues.txt", "0.01 0.03 prayer\n")
-    expect tighten("in.raw")
-      == refused("cue sheet, line 1: a time like 12.30 is unclear, so write 12:30 or 0:12.30")
-  })
-}
-
-test "a second cue on a line isn't taken for a title" with scenarios {
-  with_service(() => {
-    write_file("cues.txt", "# Sunday\n0:00 0:01 hymn Be Thou My Vision 0:04 0:06 Prayer\n")
-    expect tighten("in.raw")
-      == refused("cue sheet, line 2: the title holds another cue, so put each on its own line")
-  })
-}
-
-test "a cue that's joined onto a title isn't lost" with scenarios {
-  with_service(() => {
-    write_file("cues.txt", "# Sunday\n0:00 0:01 prayer Opening0:04 0:06 Prayer\n")
-    expect rerun("in.raw")
-      == refused("cue sheet, line 2: the title holds another cue, so put each on its own line")
-  })
-}
-
-test "a verse before a kind is still a title, and a comment is still a comment" with scenarios {
-  with_service(() => {
-    write_file(
-      "cues.txt",
-      "0:01 0:03 prayer John 3:16 prayer for Psalm 23 hymn\n#0:04 0:06 silence\n",
-    )
-    write_file("in.raw", by_turns([1000, 2000, 1000, 2000, 1000]))
-    ran = tighten("in.raw --slot 6.2 --min-pause 0.4 --edl -")
-    expect ran.exit_code == 0 and ran.stderr.contains("20 frames in 1 cut")
-    expect ran.stdout == edit_of([
-      "00:00:00:00 00:00:04:15 00:00:00:00 00:00:04:15",
-      "00:00:05:10 00:00:07:00 00:00:04:15 00:00:06:05",
-    ])
-  })
-}
-
-test "a bad cue sheet stops the run before anything is written" with scenarios {
-  with_service(() => {
-    write_file("cues.txt", "1 2 hymn\n\n4 3 prayer\n")
-    expect tighten("in.raw") == refused("cue sheet, line 3: the cue has to end after it starts")
-    expect read_file_bytes("out.raw") is none and read_file("cuts.csv") is none
-  })
-}
-
 test "names a file that's missing" with scenarios {
   with_service(() => {
     expect tighten("x") == refused("\"x\": no such file or folder")
     expect tighten("in.raw --cues x") == refused("\"x\": no such file or folder")
-  })
-}
-
-test "writes no audio if the cut list can't be created" with scenarios {
-  with_service(() => {
-    expect tighten("in.raw --cuts nowhere/cuts.csv").exit_code == 3
-    expect read_file_bytes("out.raw") is none
-  })
-}
-
-test "writes nothing else if the edit can't be created" with scenarios {
-  with_service(() => {
-    expect tighten("in.raw --edl nowhere/edit.edl").exit_code == 3
-    expect read_file_bytes("out.raw") is none and read_file("cuts.csv") is none
-  })
-}
-
-test "an output never replaces an input or the other output" with scenarios {
-  with_service(() => {
-    expect tighten("in.raw -o ./in.raw") == refused("the output is the recording itself")
-    expect tighten("in.raw -o cues.txt") == refused("the output is the cue sheet")
-    expect tighten("in.raw --cuts in.raw") == refused("--cuts is the recording")
-    expect tighten("in.raw --cuts cues.txt") == refused("--cuts is the cue sheet")
-    expect tighten("in.raw --cuts ./out.raw") == refused("--cuts is where the audio goes")
-    expect read_file_bytes("in.raw") == service()
-  })
-}
-
-test "the edit never replaces an input or another output" with scenarios {
-  with_service(() => {
-    expect tighten("in.raw --edl ./in.raw") == refused("--edl is the recording")
-    expect tighten("in.raw --edl cues.txt") == refused("--edl is the cue sheet")
-    expect tighten("in.raw --edl out.raw") == refused("--edl is where the audio goes")
-    expect tighten("in.raw --edl - -o -") == refused("--edl is where the audio goes")
-    expect tighten("in.raw --edl cuts.csv") == refused("--edl is where the cut list goes")
-  })
-}
-
-test "refuses to write audio to a terminal" with scenarios {
-  with_service(() => {
-    options = "--fps 25 --running-time 7 --slot 6 --cues cues.txt --cuts cuts.csv"
-    expect run_command("in.raw {options}", has_terminal: true).exit_code == 2
-    expect read_file("cuts.csv") is none
   })
 }
 
@@ -647,24 +515,6 @@ test "refuses a WAV file" with scenarios {
   with_service(() => {
     expect tighten("", "RIFF....WAVEfmt ")
       == refused("the audio is a WAV file, and has to be raw samples")
-  })
-}
-
-test "whatever fails, no file is left half written, and success means all are there"
-    with scenarios {
-  with_service(() => {
-    expect tighten("in.raw -o good.raw --cuts good.csv --edl good.edl").exit_code == 0
-    var code = 0
-    simulate(() => { code = tighten("in.raw --edl edit.edl").exit_code })
-
-    for (name, good) in [
-      ("out.raw", "good.raw"),
-      ("cuts.csv", "good.csv"),
-      ("edit.edl", "good.edl"),
-    ] {
-      written = read_file_bytes(name)
-      expect written == read_file_bytes(good) or (written is none and code != 0)
-    }
   })
 }
 

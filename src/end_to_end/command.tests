@@ -42,10 +42,14 @@ pub data Ran { exit_code: Int, stdout: Text, stderr: Text, outputs: Outputs }
 pub fn Ran.audio(self) -> List<u8> { @outputs.audio else panic("no audio: {@stderr}") }
 pub fn Ran.cuts(self) -> Text { @outputs.cuts else panic("no cut list: {@stderr}") }
 
-// Runs the command once, on a machine of its own.
+// Runs the command once, on a machine of its own. The recording has to be left as it was.
 pub fn tighten(setup: Setup, arguments: Str = "") -> Ran {
   var runs = List<Ran>()
-  on_machine(setup, () => runs.push(tighten_here(setup, arguments)))
+  on_machine(setup, () => {
+    runs.push(tighten_here(setup, arguments))
+    expect setup.source is :stream or read_file_bytes("in.raw") == setup.audio
+  })
+
   runs[0]
 }
 
