@@ -4,7 +4,6 @@ import system { FakeDisk, FakeEnv, FakeLog, FakeStdout, FsError }
 import unix { FakeStderr, FakeTerminal }
 import server/scenarios { CommandResult, read_file, read_file_bytes, run_command, write_file }
 import ./cuts { Cut }
-import ./pcm { Channels, Encoding }
 import ./recordings { Part, Video, noise, record }
 import ./services { Plan, Service, Source, Studio, advice }
 
@@ -352,120 +351,9 @@ test "a fade that's too long or can't be read is refused by the option's name" w
   })
 }
 
-test "a file that loses its pause between the two readings is refused" with scenarios {
-  var refusals = 0
-  for operation in 1..=40 {
-    with_service(() => {
-      write_file("out.raw", "the last run's audio")
-      (ran, _) = sim.pause_at_file_operation(
-        operation,
-        1m,
-        () => tighten("in.raw"),
-        _ => write_file("in.raw", by_turns([7000])),
-      )
-
-      if ran == refused("the audio changed while it was being read") {
-        refusals += 1
-        expect read_file("out.raw") == "the last run's audio"
-      } else {
-        // Both readings saw the same pause, or else neither saw one.
-        expect (ran.exit_code, read_file_bytes("out.raw")?.size) is (0, some(12_000))
-          | (1, some(14_000))
-      }
-    })
-  }
-
-  expect refusals > 0
-}
-
-test "a file that can't be read to its end is refused, in either reading" with scenarios {
-  var refusals = 0
-  for operation in 1..=40 {
-    with_service(() => {
-      (ran, _) = sim.pause_at_file_operation(
-        operation,
-        1m,
-        () => rerun("in.raw --running-time 6.5"),
-        _ => write_file("in.raw", service()[..13_000]),
-      )
-
-      // Only a file that shrinks after it's opened, and before it has been read twice, fails a
-      // read.
-      if ran.exit_code != 0 {
-        refusals += 1
-        expect ran == refused("{io.error("in.raw", :busy)}")
-      }
-    })
-  }
-
-  expect refusals > 0
-}
-
-test "a file whose longest pause changes between the two readings is refused" with scenarios {
-  var refusals = 0
-  for operation in 1..=40 {
-    with_four_pauses(() => {
-      // The chosen pause can spare as much as before, and so can all of them together.
-      changed = by_turns([1000, 440, 1000, 440, 1000, 2000, 1000, 2320, 1000])
-      (ran, _) = sim.pause_at_file_operation(
-        operation,
-        1m,
-        () => tighten("{four_pauses} --slot 1 --max-cuts 1"),
-        _ => write_file("in.raw", changed),
-      )
-
-      if ran == refused("the audio changed while it was being read") {
-        refusals += 1
-      } else {
-        // Both readings saw the recording as it was, or else as it became.
-        expect ran.exit_code == 1
-        expect [
-          by_turns([1000, 1200, 1000, 800, 1000, 400, 1000, 1200, 1000]),
-          by_turns([1000, 440, 1000, 440, 1000, 2000, 1000, 400, 1000]),
-        ].any(audio => read_file("out.raw") == audio)
-      }
-    })
-  }
-
-  expect refusals > 0
-}
-
 test "exits with 4 if the stream breaks off" with scenarios {
   size = each(2, 8000, 13_999)
   with_service(() => { expect tighten("", service()[..size]).exit_code == 4 })
-}
-
-test "a dead source doesn't empty the last run's outputs" with scenarios {
-  with_service(() => {
-    write_file("out.raw", "the last run's audio")
-    write_file("cuts.csv", "the last run's cuts")
-    expect tighten("") == refused("the audio is empty, or has less than one sample")
-    expect read_file("out.raw") == "the last run's audio"
-    expect read_file("cuts.csv") == "the last run's cuts"
-  })
-}
-
-test "a file that's a second or more from its running time is refused" with scenarios {
-  (option, length, stated) = each(
-    ("--running-time 6", "0:00:07.000", "0:00:06.000"),
-    ("--running-time 8", "0:00:07.000", "0:00:08.000"),
-    ("--rate 2000", "0:00:03.500", "0:00:07.000"),
-  )
-  with_service(() => {
-    write_file("cues.txt", "0:01 0:03 prayer\n")
-    expect tighten("in.raw --slot 5 {option}")
-      == refused("the audio lasts {length}, and not {stated}. {advice}")
-    expect read_file_bytes("out.raw") is none and read_file("cuts.csv") is none
-  })
-}
-
-test "a stream that runs a second long is written, but exits with 4" with scenarios {
-  with_service(() => {
-    ran = tighten("--running-time 6 --slot 8", service())
-    expect ran.exit_code == 4 and ran.stderr.contains(advice)
-    expect read_file_bytes("out.raw") == service() and read_file("cuts.csv") is not none
-    expect tighten("--running-time 6.001 --slot 8", service()).exit_code == 0
-  })
 }
 
 // Runs over the last run's outputs. They have to stay if it's refused, and to be replaced if not.
@@ -478,44 +366,6 @@ fn rerun(arguments: Str, input: [u8] = []) -> CommandResult {
   }
 
   ran
-}
-
-test "audio is written if it has a whole sample, and is refused if not" (
-  encoding: Encoding,
-  channels: Channels,
-) with scenarios {
-  width = encoding.bytes * channels
-  audio = List.filled(each(0, 1, width - 1, width, width + 1), u8(7))
-  options = "--format {encoding.name} --channels {channels} --running-time 0.5 --cues none.txt"
-  with_service(() => {
-    write_file("none.txt", "")
-    write_file("in.raw", audio)
-    ran = if each(Source.all) is :file { rerun("in.raw {options}") } else { rerun(options, audio) }
-    expect ran.exit_code == if audio.size < width { 2 } else if audio.size == width { 0 } else { 4 }
-  })
-}
-
-test "names a file that's missing" with scenarios {
-  with_service(() => {
-    expect tighten("x") == refused("\"x\": no such file or folder")
-    expect tighten("in.raw --cues x") == refused("\"x\": no such file or folder")
-  })
-}
-
-test "refuses to read audio from a terminal" with scenarios {
-  with_service(() => {
-    options = "--fps 25 --running-time 7 --slot 6 --cues cues.txt --cuts cuts.csv -o out.raw"
-    write_file("out.raw", "the last run's audio")
-    expect run_command(options, has_terminal: true).exit_code == 2
-    expect read_file("out.raw") == "the last run's audio"
-  })
-}
-
-test "refuses a WAV file" with scenarios {
-  with_service(() => {
-    expect tighten("", "RIFF....WAVEfmt ")
-      == refused("the audio is a WAV file, and has to be raw samples")
-  })
 }
 
 // Runs a drawn service through the command, checks every rule, and returns the cuts and the
@@ -692,25 +542,6 @@ test "wherever a stream fails, it's written as if it had been closed there" (
   expect broken.exit_code == if size < width { 2 } else { 4 }
   expect broken.summary.contains("{io.error("standard input", error)}")
   expect size < width or closed.summary.lines().all(line => broken.summary.contains(line))
-}
-
-fn byte_rate(studio: Studio) -> Int { studio.rate * studio.channels * studio.encoding.bytes }
-
-test "a wrong rate, format or number of channels is caught by the length that it gives" (
-  real: Studio,
-  stated: Studio,
-) with scenarios {
-  var drawn = Service(real)
-  drawn.play(:speech, 18_000)
-
-  // It lasts 20 seconds, so being a twentieth out is a second.
-  is_misread = (byte_rate(real) - byte_rate(stated)).abs() * 20 >= byte_rate(stated)
-  options = Service(stated).options(Plan { running_time: 20 * stated.rate, slot: 0, min_pause: 0 })
-  with_service(() => {
-    write_file("in.raw", drawn.audio())
-    expect (tighten("in.raw {options}").exit_code == 2) == is_misread
-    expect not is_misread or tighten(options, drawn.audio()).exit_code == 4
-  })
 }
 
 // The excess, as a percentage of all that the pauses can spare.

@@ -3,7 +3,7 @@
 import server/scenarios { read_file, read_file_bytes, run_command, write_file }
 import ../elapsed { clock_text }
 import ../main
-import ../recordings { record }
+import ../recordings { by_turns, record }
 import ../services { Source }
 
 // What's in out.raw, cuts.csv and edit.edl.
@@ -35,6 +35,11 @@ pub fn sunday() -> Setup {
     ]),
     cue_sheet: "\u{feff}# Sunday\r\n0:04 0:06 silence Remembrance\r\n",
   }
+}
+
+// Down to a minimum of 0.4 s, its pauses can spare 20, 10, 40 and 20 frames.
+pub fn four_pauses() -> Setup {
+  Setup { audio: by_turns([1000, 1200, 1000, 800, 1000, 2000, 1000, 1200, 1000]) }
 }
 
 pub data Ran { exit_code: Int, stdout: Text, stderr: Text, outputs: Outputs }
