@@ -1,11 +1,9 @@
 // These tests run the real main on a simulated machine.
 import sim
-import system { FakeDisk, FakeEnv, FakeLog, FakeStdout, FsError }
-import unix { FakeStderr, FakeTerminal }
 import server/scenarios { CommandResult, read_file, read_file_bytes, run_command, write_file }
 import ./cuts { Cut }
 import ./recordings { Part, Video, noise, record }
-import ./services { Plan, Service, Source, Studio, advice }
+import ./services { Misstatement, Parts, Plan, Service, SlightMisstatement, Source, Studio, advice }
 
 // Seven seconds at 1,000 samples a second. The cue sheet protects the second pause.
 fn service() -> List<u8> {
@@ -229,133 +227,6 @@ test "a timecode that doesn't exist is refused by the option's name" with scenar
   })
 }
 
-// The slot is one second, unless `options` has another.
-fn fade(audio: [u8], source: Source, options: Str, cue_sheet: Str = "") -> CommandResult {
-  write_file("cues.txt", cue_sheet)
-  write_file("in.raw", audio)
-  match source {
-    :file => tighten("in.raw --slot 1 {options}")
-    :stream => tighten("--slot 1 {options}", audio)
-  }
-}
-
-test "the end fades to silence, and a fade of 0 is none" with scenarios {
-  (time, ending) = each(
-    (
-      "0.02",
-      "rr66ff00ZZ**NN$$BB\u{1e}\u{1e}66\u{18}\u{18}**\u{12}\u{12}\u{1e}\u{1e}"
-        + "\u{c}\u{c}\u{12}\u{12}\u{6}\u{6}\u{6}\u{6}\0\0",
-    ),
-    ("0", "xx<<".repeat(10)),
-  )
-  with_service(() => {
-    ran = fade("xx<<".repeat(100), :file, "--running-time 0.2 --fade-out {time}")
-    expect ran.exit_code == 0 and ran.stderr.ends_with("The result fits the slot.\n")
-    expect read_file("out.raw") == "xx<<".repeat(90) + ending
-  })
-}
-
-test "a stream's fade counts back from its real end" with scenarios {
-  with_service(() => {
-    ran = fade("xx<<".repeat(200), :stream, "--running-time 0.9 --fade-out 0:00.01 -o -")
-    expect ran.exit_code == 0
-    expect ran.stdout == "xx<<".repeat(195) + "ll00TT$$<<\u{18}\u{18}$$\u{c}\u{c}\u{c}\u{c}\0\0"
-  })
-}
-
-// A click at each of these levels, with three silent samples before it.
-fn clicks(levels: [u8]) -> List<u8> { levels.flat_map(level => [0, 0, 0, 0, 0, 0, level, level]) }
-
-// The pause is cut from 400 samples to 80, so a fade of 240 reaches back across its join.
-fn clicks_with_pause() -> List<u8> { clicks([120; 100]) + clicks([0; 100]) + clicks([120; 20]) }
-
-const across_join = "--running-time 0.88 --slot 0.5 --min-pause 0.08 --fade-out 0.24"
-
-// This is a click's level in that fade, where the result's last click is number 139.
-fn faded_clicks(first: Int, end: Int) -> List<u8> {
-  clicks(List.filled_by(end - first, offset => u8(2 * (139 - first - offset))))
-}
-
-test "the fade covers the result's last samples, across a join" with scenarios {
-  with_service(() => {
-    ran = fade(clicks_with_pause(), :file, across_join)
-    expect ran.exit_code == 1 and ran.stderr.contains("Couldn't save 0:00:00.060")
-    expect read_file_bytes("out.raw")
-      == clicks([120; 80]) + faded_clicks(80, 100) + clicks([0; 20]) + faded_clicks(120, 140)
-  })
-}
-
-test "protected passages aren't faded, on either side of a join" with scenarios {
-  with_service(() => {
-    sheet = "0.840 0.860 prayer\n0.300 0.340 hymn\n"
-    ran = fade(clicks_with_pause(), :file, across_join, sheet)
-    expect ran.exit_code == 1 and ran.stderr.contains("Didn't fade 0:00:00.040 of the ending")
-    expect read_file_bytes("out.raw")
-      == clicks([120; 85])
-        + faded_clicks(85, 100)
-        + clicks([0; 20])
-        + faded_clicks(120, 130)
-        + clicks([120; 5])
-        + faded_clicks(135, 140)
-  })
-}
-
-test "a result that ends in a hymn isn't faded, and the summary says so" with scenarios {
-  with_service(() => {
-    audio = "xx<<".repeat(100)
-    ran = fade(audio, each(Source.all), "--running-time 0.2 --fade-out 0.1", "0.1 9 hymn")
-    expect ran.exit_code == 0 and read_file("out.raw") == audio
-    expect ran.stderr.lines().last_items(2) == [
-      "Didn't fade 0:00:00.100 of the ending, since the cue sheet protects it.",
-      "The result fits the slot.",
-    ]
-  })
-}
-
-test "half a sample of fade rounds up, and each channel rounds toward zero" with scenarios {
-  with_service(() => {
-    start = "LLRR".repeat(38)
-    ran = fade(start + "äAALLRR", :file, "--running-time 0.04 --channels 2 --fade-out 0.0015")
-    expect ran.exit_code == 0
-    expect read_file_bytes("out.raw") == concat([start, [0x62, 0xd2, 0xa0, 0x20, 0, 0, 0, 0]])
-  })
-}
-
-test "a result that's shorter than the fade follows the same formula" with scenarios {
-  with_service(() => {
-    options = "--running-time 0.03 --channels 2 --format s24le --fade-out 0.06"
-    expect fade("xxx\0\0x".repeat(30), :stream, options).exit_code == 0
-    levels = List.filled_by(30, sample => u8(58 - 2 * sample))
-    expect read_file_bytes("out.raw")
-      == levels.flat_map(level => [level, level, level, 0, 0, level])
-  })
-}
-
-test "the longest fade leaves the pauses to be found as they were recorded" with scenarios {
-  with_service(() => {
-    options = "--running-time 6.2 --slot 5.4 --min-pause 0.4 --max-cuts 1 --edl - --fade-out 10"
-    ran = fade(by_turns([1000, 1200, 1000, 2000, 1000]), :file, options)
-    expect ran.exit_code == 0 and ran.stderr.contains("20 frames in 1 cut")
-    expect ran.stdout == edit_of([
-      "00:00:00:00 00:00:03:20 00:00:00:00 00:00:03:20",
-      "00:00:04:15 00:00:06:05 00:00:03:20 00:00:05:10",
-    ])
-  })
-}
-
-test "a fade that's too long or can't be read is refused by the option's name" with scenarios {
-  time = each("10.001", "10.000001", "1:00", "-1", "soon", "''")
-  with_service(() => {
-    ran = rerun("in.raw --fade-out {time}")
-    expect ran.exit_code == 2 and ran.stdout == "" and ran.stderr.contains("--fade-out")
-  })
-}
-
-test "exits with 4 if the stream breaks off" with scenarios {
-  size = each(2, 8000, 13_999)
-  with_service(() => { expect tighten("", service()[..size]).exit_code == 4 })
-}
-
 // Runs over the last run's outputs. They have to stay if it's refused, and to be replaced if not.
 fn rerun(arguments: Str, input: [u8] = []) -> CommandResult {
   outputs = ["out.raw", "cuts.csv", "edit.edl"]
@@ -404,16 +275,6 @@ fn broadcast_with_summary(drawn: Service, plan: Plan) -> (List<Cut>, Text) {
 
 fn broadcast(drawn: Service, plan: Plan) -> List<Cut> { broadcast_with_summary(drawn, plan).0 }
 
-// How many milliseconds the stated running time is above the real one.
-type Misstatement = Int where -3000 <= it <= 3000
-type Parts = List<Part> where it.size <= 12
-
-// The running time stays past the last cue's start, since the sheet would otherwise be refused.
-fn stated_length(drawn: Service, error: Misstatement) -> Int {
-  last_cue = drawn.stretches.last_where(stretch => stretch.is_protected)?.start else 0
-  max(drawn.length() + drawn.samples_in(error), last_cue + 1)
-}
-
 test "any service keeps the rules, whatever its stated running time" (
   studio: Studio,
   parts: Parts,
@@ -424,129 +285,14 @@ test "any service keeps the rules, whatever its stated running time" (
   drawn = Service(studio, parts)
   _ = broadcast(drawn, Plan {
     source: each(Source.all),
-    running_time: stated_length(drawn, error),
+    running_time: drawn.stated_length(error),
     slot: max(drawn.length() - excess, 0),
     min_pause: drawn.samples_in(4 * Int(min_pause)),
   })
 }
 
-type FadeMs = Int where 0 <= it <= 10_000
-
-test "a fade changes only the unprotected samples at the end, and no cut" (
-  studio: Studio,
-  parts: Parts,
-  error: SlightMisstatement,
-  excess: u16,
-  fade_ms: FadeMs,
-) with scenarios {
-  drawn = Service(studio, parts)
-  plan = Plan {
-    running_time: stated_length(drawn, error),
-    slot: max(drawn.length() - excess, 0),
-    min_pause: drawn.samples_in(200),
-  }
-
-  with_service(() => {
-    source = each(Source.all)
-    options = "{drawn.options(plan)} --edl -"
-    plain =
-      fade(drawn.audio(), source, "{options} -o plain.raw --cuts plain.csv", drawn.cue_sheet())
-    time = "{fade_ms / 1000}.{(fade_ms % 1000).zero_pad(3)}"
-    faded = fade(drawn.audio(), source, "{options} --fade-out {time}", drawn.cue_sheet())
-    expect faded.exit_code == plain.exit_code and faded.stdout == plain.stdout
-    expect read_file("cuts.csv") == read_file("plain.csv")
-
-    unfaded = drawn.check_fade(
-      read_file_bytes("plain.raw") else panic("no audio: {plain.stderr}"),
-      read_file_bytes("out.raw") else panic("no audio: {faded.stderr}"),
-      drawn.read_cuts(read_file("cuts.csv") else panic("no cut list")),
-      (fade_ms * studio.rate + 500) / 1000,
-    )
-
-    ms = (unfaded * 1000).ceil_div(studio.rate)
-    notice = "Didn't fade 0:00:{(ms / 1000).zero_pad(2)}.{(ms % 1000).zero_pad(3)} of the ending, "
-      + "since the cue sheet protects it.\n"
-    expect faded.stderr.contains(notice) == (unfaded > 0)
-    expect faded.stderr.replace(notice, "") == plain.stderr
-  })
-}
-
-// Gives its audio in pieces. Then it fails once, if it has an error, as a reset connection does.
-shared type Sender { audio: List<u8>, piece: Size, error: FsError?, sent: Size = 0 }
-
-Sender is Stdin {
-  fn read(edit self, _max_bytes: Int) -> Stdin.read { panic("a Reader uses read_into") }
-
-  fn read_into(edit self, edit into: [u8]) -> Stdin.read_into {
-    size = min(into.size, min(@piece, @audio.size - @sent))
-    if size == 0 {
-      return if @error.take() is some(error) { :failed(error) } else { :closed }
-    }
-
-    for at in 0..size { into[at] = @audio[@sent + at] }
-    @sent += size
-    :ok(size)
-  }
-
-  fn open_file(self) -> Stdin.open_file { :stream }
-  fn stat_file(self) -> Stdin.stat_file { :stream }
-}
-
-data Received { exit_code: u8, summary: Text, outputs: List<List<u8>?> }
-
-// A scenario's standard input can't fail, so this runs main on fakes.
-fn receive(take sender: Sender, options: Str, cue_sheet: Str) -> Received {
-  line = "{options} --cues cues.txt --cuts cuts.csv -o out.raw --edl edit.edl"
-  env = FakeEnv { arguments: line.words().map(word => copy word), trusts_arguments: true }
-  with Env = take env,
-      Stdin = take sender,
-      Log = FakeLog.new(),
-      Stderr = FakeStderr.new(),
-      Terminal = FakeTerminal { attached: false },
-      Stdout, Console = FakeStdout.new(),
-      Fs, Disk, FileInfo, FileControl = FakeDisk.new() {
-    Fs.files["cues.txt"] = copy cue_sheet.bytes
-    exit_code = main()
-    outputs = ["out.raw", "cuts.csv", "edit.edl"].map(name => copy Fs.files.get(name))
-    Received { exit_code, summary: Log.lines.join("\n") + Stderr.bytes.utf8_lossy(), outputs }
-  }
-}
-
-type Piece = Int where 1 <= it <= 70_000
-
-test "wherever a stream fails, it's written as if it had been closed there" (
-  studio: Studio,
-  parts: Parts,
-  bytes: u16,
-  piece: Piece,
-  error: FsError,
-  excess: u16,
-  fade_ms: FadeMs,
-) {
-  drawn = Service(studio, parts)
-  audio = drawn.audio()
-  width = studio.channels * studio.encoding.bytes
-  size =
-    min(each(Int(bytes) % 16, width, audio.size - Int(bytes) % audio.size, audio.size), audio.size)
-  plan = Plan {
-    running_time: drawn.length(),
-    slot: max(drawn.length() - excess, 0),
-    min_pause: drawn.samples_in(200),
-  }
-
-  options = "{drawn.options(plan)} --fade-out {fade_ms / 1000}.{(fade_ms % 1000).zero_pad(3)}"
-  closed = receive(Sender { audio: audio[..size], piece, error: none }, options, drawn.cue_sheet())
-  broken = receive(Sender { audio: audio[..size], piece, error }, options, drawn.cue_sheet())
-  expect broken.outputs == closed.outputs
-  expect broken.outputs.all(output => (output is none) == (size < width))
-  expect broken.exit_code == if size < width { 2 } else { 4 }
-  expect broken.summary.contains("{io.error("standard input", error)}")
-  expect size < width or closed.summary.lines().all(line => broken.summary.contains(line))
-}
-
 // The excess, as a percentage of all that the pauses can spare.
 type Demand = Int where 0 <= it <= 120
-type SlightMisstatement = Int where -999 <= it <= 999
 
 test "a file's pauses share the excess in proportion, or else give all that they can" (
   studio: Studio,
@@ -571,7 +317,7 @@ test "a file's pauses share the excess in proportion, or else give all that they
   plan = Plan {
     ..no_slot,
     source: :file,
-    running_time: stated_length(drawn, error),
+    running_time: drawn.stated_length(error),
     slot: drawn.length() - excess,
   }
 
@@ -629,7 +375,7 @@ test "a long closing pause meets the slot, whatever the stated running time" (
   var drawn = Service(studio, parts)
   drawn.play(:speech, 1000)
   drawn.play(:room, 8000)
-  expect_to_fit(drawn, stated_length(drawn, error), drawn.samples_in(excess))
+  expect_to_fit(drawn, drawn.stated_length(error), drawn.samples_in(excess))
 }
 
 test "a long pause before the closing hymn meets the slot" (

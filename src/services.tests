@@ -35,6 +35,14 @@ pub data Plan {
   max_cuts: Int? = none,
 }
 
+pub type Parts = List<Part> where it.size <= 12
+
+// How many milliseconds the stated running time is above the real one.
+pub type Misstatement = Int where -3000 <= it <= 3000
+pub type SlightMisstatement = Int where -999 <= it <= 999
+
+pub type FadeOutMs = Int where 0 <= it <= 10_000
+
 // It opens with speech and a pause, so that the room is learned.
 pub fn Service.new(studio: Studio, parts: [Part] = []) -> Service {
   var service = Service { studio, stretches: [] }
@@ -51,6 +59,12 @@ pub fn Service.play(edit self, sound: Sound, ms: Int, is_protected: Bool = false
 
 pub fn Service.samples_in(self, ms: Int) -> Int { ms * @studio.rate / 1000 }
 pub fn Service.length(self) -> Int { @stretches.last()?.end else 0 }
+
+// The running time stays past the last cue's start, since the sheet would otherwise be refused.
+pub fn Service.stated_length(self, error: Misstatement) -> Int {
+  last_cue = @stretches.last_where(stretch => stretch.is_protected)?.start else 0
+  max(@length() + @samples_in(error), last_cue + 1)
+}
 
 fn Service.format(self) -> Format {
   Format { encoding: @studio.encoding, channels: @studio.channels }
@@ -195,7 +209,7 @@ pub fn Service.check_edit(self, output: [u8], cuts: [Cut]) {
 
 // `faded` has to be `plain` with a fade of `length` samples, wherever the cue sheet allows one.
 // Returns how many samples it didn't allow.
-pub fn Service.check_fade(self, plain: [u8], faded: [u8], cuts: [Cut], length: Int) -> Int {
+pub fn Service.check_fade_out(self, plain: [u8], faded: [u8], cuts: [Cut], length: Int) -> Int {
   var is_protected =
     @stretches.flat_map(each => List.filled(each.end - each.start, each.is_protected))
   for cut in reverse cuts {

@@ -1,7 +1,6 @@
 // Runs the real main on a simulated machine. The other files in this folder have the tests, each on
 // one subject.
 import server/scenarios { read_file, read_file_bytes, run_command, write_file }
-import ../elapsed { clock_text }
 import ../main
 import ../recordings { by_turns, record }
 import ../services { Source }
@@ -103,7 +102,7 @@ pub fn outputs_here() -> Outputs {
 // Usually a sample is a millisecond, a frame is 40 samples, and the running time is the real one.
 // An option or an operand in `arguments` replaces the usual one, or an earlier one.
 pub fn command_line(setup: Setup, arguments: Str = "") -> Text {
-  line = "--rate 1000 --channels 1 --fps 25 --running-time {clock_text(setup.audio.size / 2)}"
+  line = "--rate 1000 --channels 1 --fps 25 --running-time {seconds_text(setup.audio.size / 2)}"
     + " --slot 6 --cues cues.txt --cuts cuts.csv -o out.raw {arguments}"
 
   var operand: Text = if setup.source is :file { "in.raw" } else { "" }
@@ -120,6 +119,8 @@ pub fn command_line(setup: Setup, arguments: Str = "") -> Text {
 
   (values.map((name, value) => "{name} {value}") + [operand]).join(" ")
 }
+
+pub fn seconds_text(ms: Int) -> Text { "{ms / 1000}.{(ms % 1000).zero_pad(3)}" }
 
 // The picture's edit with these events, each given as its four timecodes.
 pub fn edl_of(events: [Str]) -> Text {
