@@ -41,6 +41,10 @@ pub type Parts = List<Part> where it.size <= 12
 pub type Misstatement = Int where -3000 <= it <= 3000
 pub type SlightMisstatement = Int where -999 <= it <= 999
 
+// The excess, as a percentage of all that the pauses can spare.
+pub type Demand = Int where 0 <= it <= 120
+
+pub type PauseMs = Int where 1000 <= it <= 2000
 pub type FadeOutMs = Int where 0 <= it <= 10_000
 
 // It opens with speech and a pause, so that the room is learned.
