@@ -12,6 +12,13 @@ test "exits with 4 if the stream breaks off" with scenarios {
   expect tighten(setup, "--running-time 7").exit_code == 4
 }
 
+test "an unfinished last sample is dropped and reported" with scenarios {
+  whole = "LLRR".repeat(100)
+  setup = Setup { audio: concat([whole, "LLR"]), source: :stream }
+  ran = tighten(setup, "--channels 2 --running-time 0.1 --slot 1 -o -")
+  expect ran.exit_code == 4 and ran.stdout == whole and ran.stderr.contains("part of a sample")
+}
+
 // Gives its audio in pieces. Then it fails once, if it has an error, as a reset connection does.
 shared type Sender { audio: List<u8>, piece: Size, error: FsError?, sent: Size = 0 }
 

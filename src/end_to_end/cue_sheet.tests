@@ -50,3 +50,18 @@ test "a verse before a kind is still a title, and a comment is still a comment" 
     "00:00:05:10 00:00:07:00 00:00:04:15 00:00:06:05",
   ])
 }
+
+test "cues may overlap, come in any order and run past the end" {
+  setup = Setup {
+    audio: by_turns([1000, 4000, 1000, 2000]),
+    cue_sheet: "\u{feff}# Sunday\r0:06 0:30 Music Postlude\r2.5 3.5 silence\r0:02 0:03 prayer\r",
+  }
+
+  ran = tighten(setup, "--slot 6 --min-pause 0.4 --edl -")
+  expect ran.exit_code == 1 and ran.stderr.contains("Couldn't save 0:00:00.320")
+  expect ran.stdout == edl_of([
+    "00:00:00:00 00:00:01:05 00:00:00:00 00:00:01:05",
+    "00:00:01:20 00:00:03:18 00:00:01:05 00:00:03:03",
+    "00:00:04:20 00:00:08:00 00:00:03:03 00:00:06:08",
+  ])
+}

@@ -63,6 +63,18 @@ test "protected passages aren't faded, on either side of a join" {
       + faded_clicks(135, 140)
 }
 
+test "the fade goes on after a short prayer as if it hadn't been there" {
+  setup = Setup { audio: tone(200), cue_sheet: "0.190 0.195 prayer\n" }
+  ran = tighten(setup, "--slot 1 --fade-out 0.02 -o -")
+  expect ran.exit_code == 0 and ran.stderr.contains("Didn't fade 0:00:00.005")
+  expect ran.stdout.bytes == concat([
+    tone(180),
+    "rr66ff00ZZ**NN$$BB\u{1e}\u{1e}",
+    "xx<<xx<<xx",
+    "\u{c}\u{c}\u{12}\u{12}\u{6}\u{6}\u{6}\u{6}\0\0",
+  ])
+}
+
 test "a result that ends in a hymn isn't faded, and the summary says so" {
   setup = Setup { audio: tone(200), cue_sheet: "0.1 9 hymn", source: each(Source.all) }
   ran = tighten(setup, "--slot 1 --fade-out 0.1")

@@ -41,3 +41,13 @@ test "a timecode that doesn't exist is refused by the option's name" {
   expect refusal(sunday(), "--fps 29.97 --start-timecode 10:01:00;00 --edl -")
     == "--start-timecode is a label that drop-frame timecode skips"
 }
+
+test "the cut list can be printed, and counts across a drop-frame minute" {
+  options = "--fps 29.97 --slot 5 --min-pause 0.4 --cuts /dev/stdout --start-timecode 00:00:58;00"
+  ran = tighten(Setup { audio: by_turns([1000, 2000, 1000, 1000, 1000]) }, options)
+  expect ran.exit_code == 0 and ran.stderr.contains("30 frames in 2 cuts")
+  expect ran.stdout
+    == "cut,in,out,join,first_frame,frames,first_sample,samples\n"
+      + "1,00:00:59;18,00:01:00;12,00:00:01;18,48,22,1601,734\n"
+      + "2,00:01:02;12,00:01:02;20,00:00:03;18,130,8,4337,267\n"
+}

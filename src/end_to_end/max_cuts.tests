@@ -48,6 +48,16 @@ test "the parts of a very long pause count separately" {
   expect ran.stderr.contains("3,000 frames in 2 cuts")
 }
 
+test "one cut takes only a minute of a very long pause, and a miss advises a second" {
+  audio = by_turns([1000, 70_000, 1000])
+  ran = tighten(Setup { audio }, "--min-pause 0.4 --slot 7 --max-cuts 1 --edl -")
+  expect ran.exit_code == 1 and ran.stderr.contains("It would fit with --max-cuts 2.")
+  expect ran.stdout == edl_of([
+    "00:00:00:00 00:00:01:05 00:00:00:00 00:00:01:05",
+    "00:01:01:05 00:01:12:00 00:00:01:05 00:00:12:00",
+  ])
+}
+
 test "a stream can't have a limit on cuts" {
   expect refusal(Setup { ..sunday(), source: :stream }, "{each("", "-")} --max-cuts 2")
     == "--max-cuts can't know a stream's longest pauses, so name the file"

@@ -25,6 +25,15 @@ test "soft speech isn't cut just after the room was heard, wherever that was" {
   ])
 }
 
+test "a step in the DC offset is part of a pause, and the join crossfades across it" {
+  loud = play([(:loud, 1000)])
+  audio = concat([loud, play([(:mute, 1000)]), "99".repeat(1000), loud])
+  ran = tighten(Setup { audio }, "--slot 3 --min-pause 0.4 -o -")
+  expect ran.exit_code == 0 and ran.stderr.contains("25 frames in 1 cut")
+  expect ran.stdout.bytes
+    == concat([loud, play([(:mute, 480)]), "//001122334455667788", "99".repeat(510), loud])
+}
+
 // The left channel has soft words between two gaps, while the right one hums.
 fn over_hum(gap: Int) -> List<u8> {
   left =
@@ -80,6 +89,18 @@ test "after one mute, the room is still a pause" {
     "00:00:00:00 00:00:14:05 00:00:00:00 00:00:14:05",
     "00:00:14:20 00:00:17:05 00:00:14:05 00:00:16:15",
     "00:00:17:20 00:00:19:00 00:00:16:15 00:00:17:20",
+  ])
+}
+
+test "a blank leader is a pause, and isn't one of two mutes" {
+  audio = play([(:mute, 1000)]) + play(first_mute + [(:room, 1000), (:loud, 1000)])
+  ran = tighten(Setup { audio }, "--slot 18.2 {show_edl}")
+  expect ran.exit_code == 0 and ran.stderr.contains("45 frames in 3 cuts")
+  expect ran.stdout == edl_of([
+    "00:00:00:00 00:00:00:05 00:00:00:00 00:00:00:05",
+    "00:00:00:20 00:00:15:05 00:00:00:05 00:00:14:15",
+    "00:00:15:20 00:00:18:05 00:00:14:15 00:00:17:00",
+    "00:00:18:20 00:00:20:00 00:00:17:00 00:00:18:05",
   ])
 }
 

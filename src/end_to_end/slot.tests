@@ -5,7 +5,7 @@ import ../services {
   Demand, Misstatement, Parts, PauseMs, Plan, Service, SlightMisstatement, Source, Studio,
 }
 import ./any_service { broadcast }
-import ./command { Setup, sunday, tighten }
+import ./command { Setup, edl_of, sunday, tighten }
 
 with scenarios
 
@@ -77,6 +77,18 @@ test "a file's pauses share the excess in proportion, or else give all that they
   }
 
   drawn.check_shares(plan, spares, broadcast(drawn, plan).cuts)
+}
+
+test "a stream's early pauses give more than its later ones" {
+  audio = by_turns([1000, 2000, 9000, 2000, 19_000, 2000, 5000])
+  ran = tighten(Setup { audio, source: :stream }, "--slot 38 --min-pause 0.4 --edl -")
+  expect ran.exit_code == 0 and ran.stderr.contains("50 frames in 3 cuts")
+  expect ran.stdout == edl_of([
+    "00:00:00:00 00:00:01:13 00:00:00:00 00:00:01:13",
+    "00:00:02:11 00:00:12:17 00:00:01:13 00:00:11:19",
+    "00:00:13:07 00:00:33:19 00:00:11:19 00:00:32:06",
+    "00:00:34:06 00:00:40:00 00:00:32:06 00:00:38:00",
+  ])
 }
 
 fn expect_to_fit(drawn: Service, running_time: Int, excess: Int) {
