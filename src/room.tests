@@ -1,91 +1,92 @@
-// A room that has heard each level for so many seconds.
-fn room_after(sounds: [(F64, Int)]) -> Room {
-  var room = Room(25, 6, 1)
-  for (level, seconds) in sounds {
-    for _ in 0..25 * seconds { room.hear([level]) }
+const frame = 40ms
+const hum = -38.0
+
+// A room that has heard each level for so long, at 25 frames a second. If there's a level `beside`
+// them, a second channel stays at that.
+fn room_after(sounds: [(F64, Duration)], beside: F64? = none) -> Room {
+  var room = Room(25, 6, if beside is none { 1 } else { 2 })
+  for (level, time) in sounds {
+    levels: List<F64> = if beside is some(other) { [level, other] } else { [level] }
+    room.hear_for(time.ms() / frame.ms(), levels)
   }
 
   room
 }
 
+fn Room.hear_for(edit self, frames: Int, levels: [F64]) {
+  for _ in 0..frames { @hear(levels) }
+}
+
 test "quiet is relative to the room" {
   background = each(-80.0, -60.0, -35.0)
-  room = room_after([(-15.0, 2), (background, 1)])
+  room = room_after([(-15.0, 2s), (background, 1s)])
   expect room.is_quiet([background + 6.0])
   expect not room.is_quiet([background + 7.0])
 }
 
 test "a soft voice after a loud one isn't a pause" {
-  expect not room_after([(-10.0, 5), (-65.0, 1), (-50.0, 20)]).is_quiet([-50.0])
+  expect not room_after([(-10.0, 5s), (-65.0, 1s), (-50.0, 20s)]).is_quiet([-50.0])
 }
 
 test "a held note isn't a pause, however long it lasts" {
-  expect not room_after([(-40.0, 200)]).is_quiet([-40.0])
-  expect not room_after([(-20.0, 5), (-60.0, 1), (-40.0, 200)]).is_quiet([-40.0])
+  expect not room_after([(-40.0, 200s)]).is_quiet([-40.0])
+  expect not room_after([(-20.0, 5s), (-60.0, 1s), (-40.0, 200s)]).is_quiet([-40.0])
 }
 
 test "a pause stays quiet, however long it lasts" {
-  expect room_after([(-20.0, 5), (-60.0, 200)]).is_quiet([-60.0])
+  expect room_after([(-20.0, 5s), (-60.0, 200s)]).is_quiet([-60.0])
 }
 
 test "a fan that starts becomes background after a minute" {
-  expect not room_after([(-65.0, 1), (-20.0, 30), (-50.0, 1)]).is_quiet([-50.0])
-  expect room_after([(-65.0, 1), (-20.0, 60), (-50.0, 1)]).is_quiet([-50.0])
+  expect not room_after([(-65.0, 1s), (-20.0, 30s), (-50.0, 1s)]).is_quiet([-50.0])
+  expect room_after([(-65.0, 1s), (-20.0, 60s), (-50.0, 1s)]).is_quiet([-50.0])
 }
 
 test "a fan that stops is forgotten at once" {
-  expect not room_after([(-20.0, 5), (-50.0, 5), (-65.0, 1)]).is_quiet([-50.0])
+  expect not room_after([(-20.0, 5s), (-50.0, 5s), (-65.0, 1s)]).is_quiet([-50.0])
 }
 
 test "a dropout of one frame doesn't hide the room" {
-  var room = room_after([(-20.0, 5), (-60.0, 1)])
+  var room = room_after([(-20.0, 5s), (-60.0, 1s)])
   for level in [-120.0, -60.0, -60.0, -60.0, -60.0] { room.hear([level]) }
   expect room.is_quiet([-60.0])
 }
 
 test "a blank leader is quiet, and doesn't hide the room" {
   expect room_after([]).is_quiet([-120.0])
-  expect room_after([(-120.0, 3), (-20.0, 2), (-60.0, 1)]).is_quiet([-60.0])
+  expect room_after([(-120.0, 3s), (-20.0, 2s), (-60.0, 1s)]).is_quiet([-60.0])
 }
 
 test "a mute at the desk doesn't hide the room" {
-  expect room_after([(-20.0, 5), (-60.0, 1), (-120.0, each(1, 100))]).is_quiet([-60.0])
+  expect room_after([(-20.0, 5s), (-60.0, 1s), (-120.0, each(1s, 100s))]).is_quiet([-60.0])
 }
 
 test "behind a noise gate, a soft voice isn't taken for the room" {
-  expect not room_after([(-15.0, 5), (-120.0, 1), (-45.0, 5), (-120.0, 1)]).is_quiet([-45.0])
-}
-
-// The left channel has each level for so many seconds, while the right hums at -38 dB.
-fn beside_hum(sounds: [(F64, Int)]) -> Room {
-  var room = Room(25, 6, 2)
-  for (level, seconds) in sounds {
-    for _ in 0..25 * seconds { room.hear([level, -38.0]) }
-  }
-
-  room
+  expect not room_after([(-15.0, 5s), (-120.0, 1s), (-45.0, 5s), (-120.0, 1s)]).is_quiet([-45.0])
 }
 
 test "each channel is judged against its own room" {
-  room = beside_hum([(-15.0, 2), (-60.0, 1)])
+  room = room_after([(-15.0, 2s), (-60.0, 1s)], beside: hum)
   expect room.is_quiet([-54.0, -32.0]) and room.is_quiet([-120.0, -120.0])
-  expect not room.is_quiet([-53.0, -38.0]) and not room.is_quiet([-60.0, -31.0])
+  expect not room.is_quiet([-53.0, hum]) and not room.is_quiet([-60.0, -31.0])
 }
 
 test "hum doesn't hide a held note, or a soft voice behind a gate" {
-  expect not beside_hum([(-15.0, 5), (-60.0, 1), (-40.0, 200)]).is_quiet([-40.0, -38.0])
-  expect not beside_hum([(-15.0, 5), (-120.0, 1), (-40.0, 30)]).is_quiet([-40.0, -38.0])
+  expect not room_after([(-15.0, 5s), (-60.0, 1s), (-40.0, 200s)], beside: hum)
+    .is_quiet([-40.0, hum])
+  expect not room_after([(-15.0, 5s), (-120.0, 1s), (-40.0, 30s)], beside: hum)
+    .is_quiet([-40.0, hum])
 }
 
 test "a channel that hovers around digital silence is quiet on both sides of it" {
-  room = beside_hum([(-15.0, 2), (-91.0, 1), (-89.0, 1)])
-  expect room.is_quiet([each(-91.0, -89.0), -38.0])
+  room = room_after([(-15.0, 2s), (-91.0, 1s), (-89.0, 1s)], beside: hum)
+  expect room.is_quiet([each(-91.0, -89.0), hum])
 }
 
 test "a mute at the desk doesn't hide either channel's room" {
-  var room = beside_hum([(-15.0, 2), (-60.0, 1)])
-  for _ in 0..25 * each(1, 100) { room.hear([-120.0, -120.0]) }
-  expect room.is_quiet([-60.0, -38.0]) and not room.is_quiet([-40.0, -38.0])
+  var room = room_after([(-15.0, 2s), (-60.0, 1s)], beside: hum)
+  room.hear_for(25 * each(1, 100), [-120.0, -120.0])
+  expect room.is_quiet([-60.0, hum]) and not room.is_quiet([-40.0, hum])
 }
 
 type Decibels = Int where -120 <= it <= 0
@@ -116,19 +117,14 @@ test "only digital silence is quiet from a second mute in a minute, until a minu
   gaps: Gaps,
 ) {
   var room = Room(25, 6, 2)
-  for _ in 0..leader { room.hear([-120.0, -120.0]) }
+  room.hear_for(leader, [-120.0, -120.0])
 
   // Whatever was taken for the room, a level below it is quiet unless the rule says otherwise.
-  for level in [-10.0, -10.0, -40.0, -40.0] {
-    for _ in 0..5 { room.hear([level, level]) }
-  }
+  for level in [-10.0, -10.0, -40.0, -40.0] { room.hear_for(5, [level, level]) }
 
   var now = 0, mutes = List<(Int, Int)>()
   for gap in gaps {
-    for _ in 0..gap.frames {
-      room.hear([-120.0, if gap.is_on_both { -90.0 } else { -10.0 }])
-    }
-
+    room.hear_for(gap.frames, [-120.0, if gap.is_on_both { -90.0 } else { -10.0 }])
     if gap.is_on_both and gap.frames >= 5 { mutes.push((now, now + gap.frames)) }
     now += gap.frames
 
@@ -158,8 +154,8 @@ test "nothing is quiet that's over the margin above any fifth of a second that w
   fifth = frames_per_second.ceil_div(5)
   frames = bursts.flat_map(burst => List.filled(burst.frames, [burst.left, burst.right]))
   var room = Room(frames_per_second, margin, 2)
-  for index, frame in frames.first_items(60 * frames_per_second) {
-    room.hear([F64(frame[0]), F64(frame[1])])
+  for index, heard in frames.first_items(60 * frames_per_second) {
+    room.hear([F64(heard[0]), F64(heard[1])])
     for end in fifth..=index + 1 {
       left = frames[end - fifth..end].map(levels => levels[0]).max() else panic("no frame")
       right = frames[end - fifth..end].map(levels => levels[1]).max() else panic("no frame")
@@ -169,23 +165,25 @@ test "nothing is quiet that's over the margin above any fifth of a second that w
   }
 }
 
-// At 25 frames a second, it has heard each level for so many frames.
-fn room_after_frames(sounds: [(F64, Int)]) -> Room {
-  var room = Room(25, 6, 1)
-  for (level, frames) in sounds {
-    for _ in 0..frames { room.hear([level]) }
-  }
-
-  room
-}
-
 test "a fifth of a second is the room for a minute wherever it starts, and less than that isn't" {
   (gap, since, is_room) = each((5, 10, true), (5, 1499, true), (5, 1500, false), (4, 10, false))
-  room = room_after_frames([(-10.0, each(50..55)), (-65.0, gap), (-10.0, since - 10), (-40.0, 10)])
+  room = room_after([
+    (-10.0, frame * each(50..55)),
+    (-65.0, frame * gap),
+    (-10.0, frame * (since - 10)),
+    (-40.0, frame * 10),
+  ])
   expect room.is_quiet([-65.0]) and room.is_quiet([-40.0]) == not is_room
 }
 
 test "the frames that a mute starts and ends in don't hide the room, wherever they are" {
-  sounds = [(-20.0, each(50..55)), (-60.0, 25), (-75.0, 1), (-120.0, each(25..30)), (-75.0, 1)]
-  expect room_after_frames(sounds.list() + [(-60.0, 25)]).is_quiet([-60.0])
+  room = room_after([
+    (-20.0, frame * each(50..55)),
+    (-60.0, 1s),
+    (-75.0, frame),
+    (-120.0, frame * each(25..30)),
+    (-75.0, frame),
+    (-60.0, 1s),
+  ])
+  expect room.is_quiet([-60.0])
 }
