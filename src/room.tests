@@ -1,3 +1,5 @@
+import ./recordings { mono, play }
+
 const frame = 40ms
 const hum = -38.0
 
@@ -186,4 +188,48 @@ test "the frames that a mute starts and ends in don't hide the room, wherever th
     (-60.0, 1s),
   ])
   expect room.is_quiet([-60.0])
+}
+
+// The rest are the edges at which the room and the gate differ, as room.stet explains.
+
+fn Room.hear_silence_around_a_hymn(edit self) {
+  @hear_for(3, [-120.0])
+  @pass_over(mono, play([(:loud, 40)]))
+  @hear_for(3, [-120.0])
+  @hear_for(50, [-20.0])
+}
+
+test "brief silence on each side of a cue's sound is a silent stretch, but isn't a mute" {
+  var unlearned = room_after([(-60.0, 1s)])
+  unlearned.hear_silence_around_a_hymn()
+  expect not unlearned.is_quiet([-60.0])
+
+  var learned = room_after([(-60.0, 1s), (-20.0, 2s)])
+  for _ in 0..2 { learned.hear_silence_around_a_hymn() }
+  expect learned.is_quiet([-60.0])
+}
+
+test "silence after an opening click is a mute, but isn't a silent stretch" {
+  var room = room_after([(-20.0, frame * each(1..5)), (-120.0, 1s), (-20.0, 2s), (-60.0, 1s)])
+  expect room.is_quiet([-60.0])
+  room.hear_for(5, [-120.0])
+  expect not room.is_quiet([-60.0])
+}
+
+test "at 24 frames a second, the gate's minute is 60 seconds and the room's memory is 62.5" {
+  var gated = Room(24, 6, 1)
+  for level in [-20.0, -60.0, -120.0, -20.0, -120.0] { gated.hear_for(24, [level]) }
+  gated.hear_for(1440, [-60.0])
+  expect not gated.is_quiet([-60.0])
+  gated.hear([-60.0])
+  expect gated.is_quiet([-60.0])
+
+  // The threshold can't rise until the silent stretch is forgotten.
+  var held = Room(24, 6, 1)
+  for level in [-60.0, -120.0] { held.hear_for(24, [level]) }
+  held.hear_for(1489, [-20.0])
+  held.hear_for(10, [-60.0])
+  expect not held.is_quiet([-60.0])
+  held.hear([-60.0])
+  expect held.is_quiet([-60.0])
 }
