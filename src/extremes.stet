@@ -4,7 +4,7 @@ data Candidate { number: Size, value: F64 }
 
 pub type Lowest {
   span: Size,
-  pushed: Size = 0,
+  turns: Size = 0,
   candidates: Deque<Candidate> = Deque(),  // The values that are lower than every later one.
 }
 
@@ -14,14 +14,25 @@ pub fn Lowest.new(span: Size) -> Lowest {
   Lowest { span }
 }
 
-// Adds a value, and returns the lowest of the last `span`.
+// Adds a value, and returns the lowest in the last `span` turns.
 pub fn Lowest.push(edit self, value: F64) -> F64 {
   while @candidates.last() is some(last) and last.value >= value { @candidates.pop_back() }
-  @candidates.push_back(Candidate { number: @pushed, value })
-  if @candidates[0].number + @span <= @pushed { @candidates.pop_front() }
-  @pushed += 1
+  @candidates.push_back(Candidate { number: @turns, value })
+  @skip()
   @candidates[0].value
 }
+
+// Takes a turn with no value, so the earlier ones still grow older.
+pub fn Lowest.skip(edit self) {
+  if @candidates.first() is some(oldest) and oldest.number + @span <= @turns {
+    @candidates.pop_front()
+  }
+
+  @turns += 1
+}
+
+// The lowest in the last `span` turns, unless they were all skipped.
+pub fn Lowest.value(self) -> F64? { @candidates.first()?.value }
 
 pub type Highest { negated: Lowest }
 

@@ -8,3 +8,15 @@ test "both match a search of the last values" (values: List<i8>, span: FewValues
     expect highest.push(F64(value)) == recent.max().map(found => F64(found))
   }
 }
+
+test "a skipped turn has no value, but still pushes out an old one" (
+  turns: List<i8?>,
+  span: FewValues,
+) {
+  var lowest = Lowest(span)
+  for index, turn in turns {
+    if turn is some(value) { _ = lowest.push(F64(value)) } else { lowest.skip() }
+    recent = turns[..index + 1].last_items(span).filter_map(each => each)
+    expect lowest.value() == recent.min().map(value => F64(value))
+  }
+}

@@ -3,7 +3,8 @@
 // The room is learned from what has been heard, so until a real pause comes, the softest words so
 // far can pass for it. What gives them away is the quieter sound that follows when the voice stops.
 import ./pcm { Format }
-import ./room { Margin, digital_silence, frames_in_stretch }
+import ./room { Margin, digital_silence }
+import ./stretch { frames_in_stretch }
 import ./timebase { Timebase }
 
 const seconds_ahead = 10  // Longer than a phrase that's spoken in one breath.

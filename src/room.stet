@@ -1,55 +1,73 @@
 // Learns the room's background noise as the recording plays, and judges each frame against it.
 //
-// The background is the quietest fifth of a second in the last minute. It's only believed once
-// something much louder has been heard beside it, or a held organ note would pass for a pause.
+// The background is the quietest stretch in the room's memory. It's only believed once something
+// much louder has been heard beside it, or a held organ note would pass for a pause.
 //
 // Each channel has a background of its own as well, or one channel's hum would hide another's
 // voice. They're all believed at once, since a channel with only hum never has anything louder.
+//
+// Digital silence is watched for twice. One *silent stretch* stops the thresholds from rising, and
+// two *mutes* make the Gate set them aside. The room measures levels, so it goes by the stretches
+// that it learns from. The gate counts separate events, so it has to know what lies between them.
+// They differ at three edges, each of which changes some cuts and has a test in room.tests:
+// - The room never hears a cue, so the silence on both sides of one can make a silent stretch. A
+//   cue's sound ends a mute.
+// - The room's *warm-up* lasts until it has a whole stretch of sound to measure. The gate's *blank
+//   leader* ends at any sound at all, even a click or a cue's.
+// - The room's *memory* is 300 stretches, so it's 62.5 s at 24 frames a second. The gate's *minute*
+//   is 60 seconds of frames.
 import ./extremes { Highest, Lowest }
 import ./gate { Gate }
 import ./pcm { Format }
+import ./stretch { Stretch, frames_in_memory, frames_in_stretch }
 
 // Levels are in decibels below full scale.
 pub const digital_silence = -90.0
 const contrast = 12.0  // How far the loudest sound has to stand above the threshold.
 
-const stretches_per_second = 5
-
 // How many decibels above the background still count as quiet.
 pub type Margin = Int where 0 <= it <= 40
 
-pub fn frames_in_stretch(frames_per_second: Int) -> Int {
-  frames_per_second.ceil_div(stretches_per_second)
+// The level up to which a frame is quiet.
+type Threshold {
+  level: F64 = digital_silence,
+  background: Lowest,  // Of the remembered peaks that may be the room.
 }
 
-// A stretch is a fifth of a second, and one ends with every frame. Its peak is its loudest frame.
+fn Threshold.remember(edit self, peak: F64, may_be_room: Bool) {
+  if may_be_room { _ = @background.push(peak) } else { @background.skip() }
+}
+
+// Lowering a threshold is always safe.
+fn Threshold.adjust(edit self, margin: F64, may_rise: Bool) {
+  background = @background.value() else return
+  if background + margin < @level or may_rise { @level = max(background + margin, digital_silence) }
+}
+
+// Its counts are of unprotected frames.
 pub type Room {
   margin: F64,
-  stretch_frames: Int,
-  stretch: Deque<Bool> = Deque(),  // Whether each frame of the latest stretch has any sound.
-  channel_peaks: List<Highest>,    // In that stretch.
-  loudest: Highest,                // Of the remembered peaks.
-  quietest: Lowest,                // Of those too, even a mute's.
-  background: Lowest,              // Of those that may be the room.
-  channel_backgrounds: List<Lowest>,
-  threshold: F64 = digital_silence,  // For whichever channel is loudest.
-  channel_thresholds: List<F64>,
+  memory: Size,
+  stretch: Stretch,
+  since_silent_stretch: Size,  // From the end of the latest one.
+  loudest: Highest,            // Of the remembered peaks.
+  threshold: Threshold,        // For whichever channel is loudest.
+  channel_thresholds: List<Threshold>,
   gate: Gate,
 }
 
 pub fn Room.new(frames_per_second: Int, margin: Margin, channels: Size) -> Room {
-  stretch_frames = frames_in_stretch(frames_per_second)
-  remembered = 60 * stretches_per_second * stretch_frames
+  memory = frames_in_memory(frames_per_second)
+  threshold = Threshold { background: Lowest(memory) }
   Room {
     margin: F64(margin),
-    stretch_frames,
-    channel_peaks: List.filled(channels, Highest(stretch_frames)),
-    loudest: Highest(remembered),
-    quietest: Lowest(remembered),
-    background: Lowest(remembered),
-    channel_backgrounds: List.filled(channels, Lowest(remembered)),
-    channel_thresholds: List.filled(channels, digital_silence),
-    gate: Gate(stretch_frames, 60 * frames_per_second),
+    memory,
+    stretch: Stretch(frames_in_stretch(frames_per_second), channels),
+    since_silent_stretch: memory,
+    loudest: Highest(memory),
+    threshold,
+    channel_thresholds: List.filled(channels, threshold),
+    gate: Gate(frames_per_second),
   }
 }
 
@@ -66,47 +84,38 @@ pub fn Room.pass_over(edit self, format: Format, frame: [u8]) {
 
 // Learns from each channel's level in the next unprotected frame.
 pub fn Room.hear(edit self, levels: [F64]) {
-  @gate.hear(is_silent(levels))
-
-  // A blank leader, before the microphones were opened, says nothing about the room.
-  if @stretch.size < @stretch_frames and is_silent(levels) { return }
-
-  if @stretch.size == @stretch_frames { @stretch.pop_front() }
-  @stretch.push_back(not is_silent(levels))
-  peaks = List.filled_by(levels.size, channel => @channel_peaks[channel].push(levels[channel]))
-  if @stretch.size == @stretch_frames { @learn(peaks) }
+  silent = is_silent(levels)
+  @gate.hear(silent)
+  if @stretch.advance(levels, silent) is some(peaks) { @learn(peaks) }
 }
 
 // Takes each channel's peak in the stretch that has just ended.
-fn Room.learn(edit self, take peaks: List<F64>) {
-  loudest = @loudest.push(loudest_of(peaks))
-  was_muted = @quietest.push(loudest_of(peaks)) <= digital_silence
+fn Room.learn(edit self, peaks: [F64]) {
+  kind = @stretch.kind()
+  peak = loudest_of(peaks)
+  loudest = @loudest.push(peak)
+  @since_silent_stretch = if kind is :silent { 0 } else { @since_silent_stretch + 1 }
+  @threshold.remember(peak, may_be_room: kind is :sounding)
 
-  // A mute isn't the room, and nor is one frame at its edge, which may be mostly silence too.
-  may_be_room = @stretch.count(has_sound => has_sound) >= min(2, @stretch_frames)
-  if not may_be_room { peaks = List.filled(peaks.size, F64.infinity()) }
-  background = @background.push(loudest_of(peaks))
-
-  // Lowering a threshold is always safe. It isn't raised near a mute, since behind a noise gate
-  // the quietest sound is a voice and not the room.
-  may_rise = loudest >= background + @margin + contrast and not was_muted
-  adjust(edit @threshold, background + @margin, may_rise)
+  // No threshold rises while a silent stretch is remembered, since behind a noise gate the quietest
+  // sound is a voice and not the room.
+  may_rise = @since_silent_stretch >= @memory
+    and @threshold.background.value() is some(background)
+    and loudest >= background + @margin + contrast
+  @threshold.adjust(@margin, may_rise)
 
   // A channel that's silent while another sounds may be gated, so that silence is its background.
-  for channel, edit own in @channel_backgrounds {
-    adjust(edit @channel_thresholds[channel], own.push(peaks[channel]) + @margin, may_rise)
+  for channel, edit own in @channel_thresholds {
+    own.remember(peaks[channel], may_be_room: kind is :sounding)
+    own.adjust(@margin, may_rise)
   }
-}
-
-fn adjust(edit threshold: F64, wanted: F64, may_rise: Bool) {
-  if wanted < threshold or may_rise { threshold = max(wanted, digital_silence) }
 }
 
 pub fn Room.is_quiet(self, levels: [F64]) -> Bool {
   if @gate.is_suspected() { return is_silent(levels) }
 
   for channel, level in levels {
-    if level > @threshold or level > @channel_thresholds[channel] { return false }
+    if level > @threshold.level or level > @channel_thresholds[channel].level { return false }
   }
 
   true
