@@ -1,8 +1,8 @@
 // Fades the end of the result to silence. It works on what the filter returns, so it has no say in
 // the cuts.
-import ./cues { Protection, Span }
 import ./cuts { CutList }
 import ./pcm { Format }
+import ./protection { Protection, Span }
 import ./rules { fades_out, sample_of }
 
 // Holds back the last `limit` bytes of the result, since a stream may end at any time.

@@ -3,12 +3,13 @@ import cli
 import file_details
 import io
 import system
-import ./cues { Protection }
+import ./cues
 import ./edl
 import ./elapsed { Elapsed, micros_per_second }
 import ./fade_out { Fade, Tail }
 import ./longest { MaxCuts }
 import ./pcm
+import ./protection { Protection }
 import ./report
 import ./room { Margin }
 import ./rules { cuts_no_more_than_needed, fades_out }
@@ -189,7 +190,7 @@ fn open_audio(path: Path?, settings: Settings) -> io.Reader {
 fn read_cue_sheet(path: Path, running_time: Elapsed, timebase: Timebase) -> Protection {
   claim if succeeds {
     any io.Reader.read_all(reader, _) returned sheet {
-      reader.name == path.display() and result.follows(sheet, timebase)
+      reader.name == path.display() and cues.follows_sheet(result, sheet, timebase)
     }
   }
 

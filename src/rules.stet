@@ -1,9 +1,9 @@
 // What a whole run has to keep to, as terms for claims. Nothing here is built into the program.
 part proofs/rules
 
-import ./cues { Protection }
 import ./cuts { Cut, CutList, Pause }
 import ./pcm { Format }
+import ./protection { Protection }
 import ./timebase { Timebase }
 
 // What a run has been through so far.

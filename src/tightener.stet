@@ -1,10 +1,10 @@
 // The filter. It takes audio a frame at a time, and holds back only the pause that's in progress.
-import ./cues { Protection, Span }
 import ./cuts { CutList, Pause, are_over_by }
 import ./lookahead { Lookahead }
 import ./longest { MaxCuts }
 import ./pacing { Pacer, Shares }
 import ./pcm { Format }
+import ./protection { Protection, Span }
 import ./room { Margin, Room }
 import ./rules { History, avoids_passages, cuts_no_more_than_needed, cuts_only_pauses, is_edit }
 import ./timebase { Timebase }
