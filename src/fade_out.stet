@@ -36,19 +36,19 @@ pub fn Tail.push(edit self, take audio: List<u8>) -> List<u8> {
 }
 
 // A fade over the `length` samples before `end`. Its positions are in the result, after the cuts.
-pub data Fade { format: Format, length: Size, end: Size, protection: Protection }
+pub data FadeOut { format: Format, length: Size, end: Size, protection: Protection }
 
 // The samples that it covers, which are fewer than `length` if the whole result is.
-fn Fade.span(self) -> Span { Span { start: max(@end - @length, 0), end: @end } }
+fn FadeOut.span(self) -> Span { Span { start: max(@end - @length, 0), end: @end } }
 
 // How many of those it has to leave as they are.
-pub fn Fade.protected_samples(self) -> Size {
+pub fn FadeOut.protected_samples(self) -> Size {
   span = @span()
   span.end - span.start - @protection.unprotected_samples(span)
 }
 
 // The result's sample `at` is right in `faded`, which starts where the fade does, as `audio` does.
-spec fn Fade.turns(self, audio: [u8], faded: [u8], at: Int) -> Bool {
+spec fn FadeOut.turns(self, audio: [u8], faded: [u8], at: Int) -> Bool {
   before = sample_of(audio, at - @span().start, @format)
   after = sample_of(faded, at - @span().start, @format)
   if @protection.covers(at) {
@@ -59,7 +59,7 @@ spec fn Fade.turns(self, audio: [u8], faded: [u8], at: Int) -> Bool {
 }
 
 // Takes the audio that the fade covers. Protected samples come through as they are, even here.
-pub fn Fade.apply(self, audio: [u8]) -> List<u8> {
+pub fn FadeOut.apply(self, audio: [u8]) -> List<u8> {
   require audio.size == min(@length, @end) * @format.sample_bytes()
   claim result.size == audio.size
   claim every at in @span().start..@end { @turns(audio, result, at) }
@@ -84,7 +84,7 @@ pub fn Fade.apply(self, audio: [u8]) -> List<u8> {
 
 // The audio that was `released` from the tail, and then what it `held` once that's been `faded`.
 pub proof fn completes(
-  fade: Fade,
+  fade: FadeOut,
   list: CutList,
   protection: Protection,
   released: [u8],

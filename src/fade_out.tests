@@ -23,7 +23,7 @@ test "the tail's memory doesn't grow with the audio" {
 fn faded(values: [Int], length: Size, end: Size, passages: [Span] = []) -> List<Int> {
   var audio = List<u8>()
   for value in values { mono.encoding.put(edit audio, value) }
-  output = Fade { format: mono, length, end, protection: Protection(passages) }.apply(audio)
+  output = FadeOut { format: mono, length, end, protection: Protection(passages) }.apply(audio)
   List.filled_by(output.size / 2, index => mono.encoding.value(output, index))
 }
 

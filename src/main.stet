@@ -6,7 +6,7 @@ import system
 import ./cues
 import ./edl
 import ./elapsed { Elapsed, micros_per_second }
-import ./fade_out { Fade, Tail }
+import ./fade_out { FadeOut, Tail }
 import ./longest { MaxCuts }
 import ./pcm
 import ./protection { Protection }
@@ -17,22 +17,23 @@ import ./tightener { Outcome, Settings, Tightener }
 import ./timebase { FrameRate, SampleRate, Timebase }
 import ./timecode { Timecodes }
 
-type FadeTime = Elapsed where it.micros <= 10 * micros_per_second, "can't be over 10 seconds"
+type FadeOutTime = Elapsed where it.micros <= 10 * micros_per_second, "can't be over 10 seconds"
 
 // Shortens the pauses in raw audio to meet a broadcast slot, and lists the cuts for the picture.
 // A TIME is written as 1:02:03.5, 58:30 or 0.5.
 data Options {
   input: cli.FileOrDash?,  // the raw audio, if it isn't on standard input
-  running_time: Elapsed,  // how long the recording is
-  slot: Elapsed,  // how long it may be
-  fps: FrameRate,  // the video's frame rate, such as 25 or 29.97
-  cues: cli.File,  // the cue sheet, with lines such as: 12:30 14:05 prayer
-  cuts: cli.File,  // where to write the cut list, as CSV
-  out: cli.FileOrDash?,  // where to write the audio, if not to standard output
-  edl: cli.FileOrDash?,  // where to write the picture's edit, as CMX 3600
-  start_timecode: Text?,  // the camera's timecode at the first frame, with ;FF if it's drop-frame
-  max_cuts: MaxCuts?,  // cut only the N longest pauses, if the audio is a file
-  fade_out: FadeTime = Elapsed { micros: 0 },  // fade the end to silence (up to 10 s), sparing cues
+  running_time: Elapsed,   // how long the recording is
+  slot: Elapsed,           // how long it may be
+  fps: FrameRate,          // the video's frame rate, such as 25 or 29.97
+  cues: cli.File,          // the cue sheet, with lines such as: 12:30 14:05 prayer
+  cuts: cli.File,          // where to write the cut list, as CSV
+  out: cli.FileOrDash?,    // where to write the audio, if not to standard output
+  edl: cli.FileOrDash?,    // where to write the picture's edit, as CMX 3600
+  start_timecode: Text?,   // the camera's timecode at the first frame, with ;FF if it's drop-frame
+  max_cuts: MaxCuts?,      // cut only the N longest pauses, if the audio is a file
+  // fade the end to silence (up to 10 s), sparing cues
+  fade_out: FadeOutTime = Elapsed { micros: 0 },
   min_pause: Elapsed = Elapsed { micros: 500_000 },  // the least that's left of a pause
   margin: Margin = 6,  // how many decibels above the room's noise still count as a pause
   rate: SampleRate = 48_000,  // samples per second
@@ -116,15 +117,15 @@ fn check_files(options: Options) {
   check_outputs_apart(options.cuts.path(), out, "--cuts is where the audio goes")
 
   if options.edl is some(named) {
-    edit_list: Path = named.path() else "/dev/stdout"
-    check_apart(edit_list, input, "--edl is the recording")
-    check_apart(edit_list, options.cues.path(), "--edl is the cue sheet")
-    check_outputs_apart(edit_list, out, "--edl is where the audio goes")
-    check_outputs_apart(edit_list, options.cuts.path(), "--edl is where the cut list goes")
+    edl_path: Path = named.path() else "/dev/stdout"
+    check_apart(edl_path, input, "--edl is the recording")
+    check_apart(edl_path, options.cues.path(), "--edl is the cue sheet")
+    check_outputs_apart(edl_path, out, "--edl is where the audio goes")
+    check_outputs_apart(edl_path, options.cuts.path(), "--edl is where the cut list goes")
 
     // Someone at a terminal can read both.
     if not Terminal.is_terminal(:error) {
-      check_apart(edit_list, "/dev/stderr", "--edl is where the summary goes, on standard error")
+      check_apart(edl_path, "/dev/stderr", "--edl is where the summary goes, on standard error")
     }
   }
 }
@@ -294,7 +295,7 @@ fn stream(
 
   (audio, outcome) = tightener.finish(input.buffered())
   send(tail.push(audio), edit sent, write)
-  fade = Fade {
+  fade = FadeOut {
     format: settings.format,
     length: settings.fade_out,
     end: outcome.output_samples(),
@@ -361,10 +362,7 @@ fn read_twice(
 }
 
 // Saves what `fill` writes as the picture's edit, if one was asked for.
-fn save_edit<E>(
-  destination: cli.FileOrDash?,
-  fill: fn(fn([u8]) fails io.Error) fails E | io.Error,
-) {
+fn save_edl<E>(destination: cli.FileOrDash?, fill: fn(fn([u8]) fails io.Error) fails E | io.Error) {
   named = destination else return fill(_ => {})
   path = named.path()
 
@@ -388,7 +386,7 @@ fn run(options: Options, settings: Settings) -> Outcome {
   var finished: Outcome? = none
 
   // The lists are opened first, so that a bad name is found before the stream is used up.
-  save_edit(options.edl, write_edit => {
+  save_edl(options.edl, write_edl => {
     io.save_or_print(options.cuts.path(), write_cuts => {
       io.save_or_print(options.out?.path(), write_audio => {
         outcome = if is_file {
@@ -404,7 +402,7 @@ fn run(options: Options, settings: Settings) -> Outcome {
 
     // This comes last, so that losing it can't cost the only copy of a stream's audio.
     if options.edl is not none and finished is some(outcome) {
-      write_edit(edl.cmx_3600(outcome.list, outcome.input_samples, timecodes))
+      write_edl(edl.cmx_3600(outcome.list, outcome.input_samples, timecodes))
     }
   }) catch io.Error(e) {
     fail Failure.write_failed("{e}")
@@ -414,10 +412,10 @@ fn run(options: Options, settings: Settings) -> Outcome {
 }
 
 table exit_code(verdict: report.Verdict) -> u8 {
-  :fits        => 0
-  :too_long    => 1
-  :ended_early => 4
-  :ran_long    => 4
+  :fits      => 0
+  :too_long  => 1
+  :broke_off => 4
+  :ran_long  => 4
 }
 
 pub fn main() -> u8 {

@@ -78,45 +78,51 @@ fn Format.power(self, audio: [u8], channel: Int) -> F64 {
   max(sum_of_squares / F64(samples) - mean * mean, 0.0) / F64(@encoding.full_scale()).powi(2)
 }
 
-// Removes `removed` samples, starting at sample `at`. What follows is faded in over the start of
-// what's removed, so the fade itself takes no time away.
-pub fn Format.splice(self, audio: [u8], at: Size, removed: Size, longest_fade: Size) -> List<u8> {
+// Removes `removed` samples, starting at sample `at`. What follows is crossfaded with the start of
+// what's removed, so the crossfade itself takes no time away.
+pub fn Format.splice(
+  self,
+  audio: [u8],
+  at: Size,
+  removed: Size,
+  longest_crossfade: Size,
+) -> List<u8> {
   require (at + removed) * @sample_bytes() <= audio.size
   claim result.size == audio.size - removed * @sample_bytes()
 
-  // But for the fade, it's what came before the cut and then what came after.
+  // But for the crossfade, it's what came before the cut and then what came after.
   claim every index in 0..at * @sample_bytes() { result[index] == audio[index] }
-  claim every index in (at + longest_fade) * @sample_bytes()..result.size {
+  claim every index in (at + longest_crossfade) * @sample_bytes()..result.size {
     result[index] == audio[index + removed * @sample_bytes()]
   }
 
   width = @sample_bytes()
-  fade = min(longest_fade, audio.size / width - at - removed) * width
+  overlap = min(longest_crossfade, audio.size / width - at - removed) * width
   outgoing = audio[at * width..]
   incoming = outgoing[removed * width..]
 
   var joined = copy audio[..at * width]
-  joined.append(@crossfade(outgoing[..fade], incoming[..fade]))
-  joined.extend(incoming[fade..])
+  joined.append(@crossfade(outgoing[..overlap], incoming[..overlap]))
+  joined.extend(incoming[overlap..])
   joined
 }
 
-// Fades from one stretch of audio into another of the same length.
+// Goes evenly from one piece of audio into another of the same length.
 fn Format.crossfade(self, outgoing: [u8], incoming: [u8]) -> List<u8> {
   require outgoing.size == incoming.size, outgoing.size % @sample_bytes() == 0
   claim result.size == outgoing.size
 
   samples = outgoing.size / @sample_bytes()
-  var faded = List<u8>()
+  var mixed = List<u8>()
   for index in 0..samples * @channels {
-    invariant faded.size == index * @encoding.bytes
+    invariant mixed.size == index * @encoding.bytes
 
     from = @encoding.value(outgoing, index)
     to = @encoding.value(incoming, index)
-    @encoding.put(edit faded, blend(from, to, index / @channels + 1, samples + 1))
+    @encoding.put(edit mixed, blend(from, to, index / @channels + 1, samples + 1))
   }
 
-  faded
+  mixed
 }
 
 fn blend(from: Int, to: Int, step: Int, steps: Int) -> Int {

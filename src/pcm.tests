@@ -32,7 +32,7 @@ test "a DC offset is silent" {
   expect mono.levels(encode(:s16le, [each(0, 900, -32_768); 100]))[0].round() == -120.0
 }
 
-test "each channel fades evenly, even from one extreme to the other" {
+test "each channel crossfades evenly, even from one extreme to the other" {
   stereo = Format { encoding: :s16le, channels: 2 }
   outgoing = encode(:s16le, [400, -32_768, 400, -32_768, 400, -32_768])
   incoming = encode(:s16le, [0, 32_767, 0, 32_767, 0, 32_767])
@@ -40,7 +40,7 @@ test "each channel fades evenly, even from one extreme to the other" {
     == encode(:s16le, [300, -16_385, 200, -1, 100, 16_383])
 }
 
-test "a splice fades across the join, and less far if the audio ends" {
+test "a splice crossfades across the join, and less far if the audio ends" {
   mono = Format { encoding: :s16le, channels: 1 }
   audio = encode(:s16le, [1, 90, 90, 90, 0, 0, 2])
   expect mono.splice(audio, 1, 3, 2) == encode(:s16le, [1, 60, 30, 2])

@@ -43,7 +43,9 @@ pub fn wrong_length(settings: Settings, samples: Size) -> Text? {
   "the audio lasts {length(settings.timebase, samples)}, and not {stated}. {advice}"
 }
 
-pub type Verdict = fits | too_long | ended_early | ran_long
+// A recording broke off if it's a second or more short, or ended in a read error or inside a
+// sample.
+pub type Verdict = fits | too_long | broke_off | ran_long
 
 pub fn verdict(settings: Settings, outcome: Outcome) -> Verdict {
   claim if result is :fits {
@@ -61,13 +63,13 @@ pub fn verdict(settings: Settings, outcome: Outcome) -> Verdict {
     outcome.input_samples - settings.running_time >= settings.timebase.sample_rate
   }
 
-  claim (result is :ended_early)
+  claim (result is :broke_off)
     == (outcome.read_error is not none
       or outcome.stray_bytes > 0
       or settings.running_time - outcome.input_samples >= settings.timebase.sample_rate)
 
-  if outcome.read_error is not none { return :ended_early }
-  if is_short(settings, outcome.input_samples) or outcome.stray_bytes > 0 { return :ended_early }
+  if outcome.read_error is not none { return :broke_off }
+  if is_short(settings, outcome.input_samples) or outcome.stray_bytes > 0 { return :broke_off }
   if is_long(settings, outcome.input_samples) { return :ran_long }
   if outcome.output_samples() > settings.slot { :too_long } else { :fits }
 }
@@ -105,7 +107,7 @@ pub fn summary(settings: Settings, outcome: Outcome) -> Text {
     lines.push("It would fit with --max-cuts {limit}.")
   }
 
-  if verdict(settings, outcome) is :ended_early {
+  if verdict(settings, outcome) is :broke_off {
     lines.push("The recording seems to have broken off, so the result may be incomplete.")
   }
 

@@ -64,13 +64,13 @@ test "audio that doesn't match the running time is pointed out" {
   expect summary(planned, outcome_of(4_824_000)).contains("0:00:00.500 longer than --running-time")
   expect summary(planned, outcome_of(4_752_000)).contains("0:00:01.000 shorter than --running-time")
   expect verdict(planned, outcome_of(4_752_001)) == :fits
-  expect verdict(planned, outcome_of(4_752_000)) == :ended_early
+  expect verdict(planned, outcome_of(4_752_000)) == :broke_off
   expect summary(planned, outcome_of(4_752_000)).ends_with("the result may be incomplete.")
 }
 
 test "part of a sample is pointed out" {
   expect summary(planned, outcome_of(4_800_000, stray_bytes: 1)).contains("part of a sample")
-  expect verdict(planned, outcome_of(4_800_000, stray_bytes: 1)) == :ended_early
+  expect verdict(planned, outcome_of(4_800_000, stray_bytes: 1)) == :broke_off
 }
 
 test "audio that runs a second long is pointed out, even if it ends in part of a sample" {

@@ -38,8 +38,8 @@ pub spec fn cuts_no_more_than_needed(list: CutList, length: Int, slot: Int) -> B
   list.frames == 0 or length - list.timebase.start_of(list.frames - 1) > slot
 }
 
-// A cut's fade takes the 10 ms after it, and never goes past the end of its pause.
-pub spec fn is_cut_or_faded(list: CutList, sample: Int) -> Bool {
+// A cut's crossfade takes the 10 ms after it, and never goes past the end of its pause.
+pub spec fn is_cut_or_crossfaded(list: CutList, sample: Int) -> Bool {
   any index, cut in list.cuts {
     cut.first_sample <= sample < cut.end() + list.timebase.sample_rate / 100
       and sample < list.pauses[index].end(list.timebase)
@@ -57,14 +57,14 @@ pub spec fn comes_through(list: CutList, width: Int, input: [u8], output: [u8], 
   0 <= at < input.size and 0 <= moved < output.size and output[moved] == input[at]
 }
 
-// The output is the input without the listed cuts, but for their fades.
-pub spec fn is_edit(list: CutList, width: Int, input: [u8], output: [u8]) -> Bool {
+// The output is the input without the listed cuts, but for their crossfades.
+pub spec fn is_tightened(list: CutList, width: Int, input: [u8], output: [u8]) -> Bool {
   opaque
   width > 0
     and output.size == input.size - list.samples * width
     and (every cut in list.cuts { cut.end() * width <= input.size })
     and every at in 0..input.size {
-      is_cut_or_faded(list, at / width) or comes_through(list, width, input, output, at)
+      is_cut_or_crossfaded(list, at / width) or comes_through(list, width, input, output, at)
     }
 }
 
@@ -76,11 +76,12 @@ pub proof fn passages_come_through(
   protection: Protection,
   at: Int,
 ) {
-  require is_edit(list, width, history.input, history.output), avoids_passages(list, protection)
+  require is_tightened(list, width, history.input, history.output),
+    avoids_passages(list, protection)
   require 0 <= at < history.input.size, protection.covers(at / width)
   claim comes_through(list, width, history.input, history.output, at)
 
-  prove not is_cut_or_faded(list, at / width)
+  prove not is_cut_or_crossfaded(list, at / width)
 }
 
 // So is a frame that wasn't quiet.
@@ -93,7 +94,7 @@ pub proof fn speech_comes_through(
 ) {
   spec timebase = list.timebase
 
-  require is_edit(list, width, history.input, history.output), cuts_only_pauses(list, history)
+  require is_tightened(list, width, history.input, history.output), cuts_only_pauses(list, history)
   require frame < history.was_quiet.size, not history.was_quiet[frame]
   require 0 <= at < history.input.size
   require timebase.start_of(frame) <= at / width < timebase.start_of(frame + 1)
@@ -107,29 +108,29 @@ pub proof fn speech_comes_through(
     frames_in_order(timebase, pause.first_frame + pause.frames, frame)
   }
 
-  prove not is_cut_or_faded(list, at / width)
+  prove not is_cut_or_crossfaded(list, at / width)
 }
 
 pub spec fn sample_of(audio: [u8], at: Int, format: Format) -> [u8] {
   audio.slice(at * format.sample_bytes(), (at + 1) * format.sample_bytes()) else []
 }
 
-// What's `written` is what was `edited`, with the last `length` samples faded unless they're
+// What's `written` is what was `tightened`, with the last `length` samples faded unless they're
 // protected.
 pub spec fn fades_out(
   list: CutList,
   protection: Protection,
   format: Format,
   length: Int,
-  edited: [u8],
+  tightened: [u8],
   written: [u8],
 ) -> Bool {
   opaque
-  samples = edited.size / format.sample_bytes()
-  written.size == edited.size
-    and edited.size == samples * format.sample_bytes()
+  samples = tightened.size / format.sample_bytes()
+  written.size == tightened.size
+    and tightened.size == samples * format.sample_bytes()
     and every at in 0..samples {
-      before = sample_of(edited, at, format)
+      before = sample_of(tightened, at, format)
       after = sample_of(written, at, format)
       following = samples - 1 - at
       if following >= length or protection.covers_after(list.cuts, at) {
@@ -146,15 +147,15 @@ pub proof fn fade_changes_only_the_end(
   protection: Protection,
   format: Format,
   length: Size,
-  edited: [u8],
+  tightened: [u8],
   written: [u8],
   at: Int,
 ) {
-  require fades_out(list, protection, format, length, edited, written)
-  require 0 <= at < edited.size - length * format.sample_bytes()
-  claim written.size == edited.size and written[at] == edited[at]
+  require fades_out(list, protection, format, length, tightened, written)
+  require 0 <= at < tightened.size - length * format.sample_bytes()
+  claim written.size == tightened.size and written[at] == tightened[at]
 
-  same_sample(format, edited, written, at)
+  same_sample(format, tightened, written, at)
 }
 
 // No channel of any sample is louder for it.
@@ -163,15 +164,15 @@ pub proof fn fade_is_never_louder(
   protection: Protection,
   format: Format,
   length: Size,
-  edited: [u8],
+  tightened: [u8],
   written: [u8],
   at: Int,
   channel: Int,
 ) {
-  require fades_out(list, protection, format, length, edited, written)
-  require 0 <= at < edited.size / format.sample_bytes(), 0 <= channel < format.channels
+  require fades_out(list, protection, format, length, tightened, written)
+  require 0 <= at < tightened.size / format.sample_bytes(), 0 <= channel < format.channels
   claim format.encoding.stored(sample_of(written, at, format), channel).abs()
-    <= format.encoding.stored(sample_of(edited, at, format), channel).abs()
+    <= format.encoding.stored(sample_of(tightened, at, format), channel).abs()
 }
 
 // And a protected passage is still there byte for byte, even if it's the last thing in the result.
@@ -186,7 +187,8 @@ pub proof fn passages_are_not_faded(
 ) {
   spec width = format.sample_bytes()
 
-  require is_edit(list, width, history.input, history.output), avoids_passages(list, protection)
+  require is_tightened(list, width, history.input, history.output),
+    avoids_passages(list, protection)
   require fades_out(list, protection, format, length, history.output, written)
   require 0 <= at < history.input.size, protection.covers(at / width)
 

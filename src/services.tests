@@ -168,7 +168,8 @@ pub fn Service.check_shares(self, plan: Plan, spares: [Cut], cuts: [Cut]) {
   expect placed == cuts.size
 }
 
-// Each cut and its fade fall between things that mustn't be touched, and leave the minimum there.
+// Each cut and its crossfade fall between things that mustn't be touched, and leave the minimum
+// there.
 pub fn Service.check_pauses(self, plan: Plan, output: [u8], cuts: [Cut]) {
   input = @audio()
   width = @studio.encoding.bytes * @studio.channels
@@ -189,26 +190,26 @@ pub fn Service.check_pauses(self, plan: Plan, output: [u8], cuts: [Cut]) {
 
 // Makes the listed cuts as an editor would, from the last one back. The result has to be the same,
 // but for the 10 ms after each join, which lie between the two sounds that are joined.
-pub fn Service.check_edit(self, output: [u8], cuts: [Cut]) {
+pub fn Service.check_audio(self, output: [u8], cuts: [Cut]) {
   channels = @studio.channels
   input = @values(@audio())
-  var edited = copy input, actual = @values(output)
+  var tightened = copy input, actual = @values(output)
   for cut in reverse cuts {
-    edited.remove_range(cut.first_sample * channels, (cut.first_sample + cut.samples) * channels)
+    tightened.remove_range(cut.first_sample * channels, (cut.first_sample + cut.samples) * channels)
   }
 
-  expect actual.size == edited.size
+  expect actual.size == tightened.size
   for cut in reverse cuts {
     join = (cut.first_sample - saved_before(cuts, cut.first_sample)) * channels
-    for offset in 0..min(@samples_in(10) * channels, edited.size - join) {
+    for offset in 0..min(@samples_in(10) * channels, tightened.size - join) {
       outgoing = input[cut.first_sample * channels + offset]
-      incoming = edited[join + offset]
+      incoming = tightened[join + offset]
       expect min(outgoing, incoming) <= actual[join + offset] <= max(outgoing, incoming)
       actual[join + offset] = incoming
     }
   }
 
-  expect actual == edited
+  expect actual == tightened
 }
 
 // `faded` has to be `plain` with a fade of `length` samples, wherever the cue sheet allows one.

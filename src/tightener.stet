@@ -6,10 +6,12 @@ import ./pacing { Pacer, Shares }
 import ./pcm { Format }
 import ./protection { Protection, Span }
 import ./room { Margin, Room }
-import ./rules { History, avoids_passages, cuts_no_more_than_needed, cuts_only_pauses, is_edit }
+import ./rules {
+  History, avoids_passages, cuts_no_more_than_needed, cuts_only_pauses, is_tightened,
+}
 import ./timebase { Timebase }
 
-const fade_ms = 10
+const crossfade_ms = 10
 
 // A pause with this much to spare is ended, and a new one begins, so dead air can't fill memory.
 const longest_spare_seconds = 60
@@ -85,7 +87,7 @@ pub type Tightener {
 
   // What has been returned is all that came before the pause, without the listed cuts.
   claim @history.input.size == @bytes_in(@pause.start(@list.timebase))
-  claim is_edit(@list, @settings.format.sample_bytes(), @history.input, @history.output)
+  claim is_tightened(@list, @settings.format.sample_bytes(), @history.input, @history.output)
 
 // All the audio that has been pushed, and all that has been returned.
 pub spec fn Tightener.input(self) -> [u8] { @history.input + @pause_audio }
@@ -116,7 +118,7 @@ pub spec fn Outcome.keeps_the_rules(self, settings: Settings, protection: Protec
   @list.timebase == settings.timebase
     and @list.min_pause == settings.min_pause
     and @history.input.size == @input_samples * settings.format.sample_bytes()
-    and is_edit(@list, settings.format.sample_bytes(), @history.input, @history.output)
+    and is_tightened(@list, settings.format.sample_bytes(), @history.input, @history.output)
     and avoids_passages(@list, protection)
     and cuts_only_pauses(@list, @history)
     and cuts_no_more_than_needed(@list, max(settings.running_time, @input_samples), settings.slot)
@@ -280,7 +282,7 @@ fn shorten(
   history: ProofOnly<History>,
 ) -> List<u8> {
   proved require history.input.size == pause.start(list.timebase) * format.sample_bytes()
-  proved require is_edit(list, format.sample_bytes(), history.input, history.output)
+  proved require is_tightened(list, format.sample_bytes(), history.input, history.output)
   proved require are_over_by(list.pauses, pause, list.timebase)
   proved require audio.size
     == (pause.end(list.timebase) - pause.start(list.timebase)) * format.sample_bytes()
@@ -289,7 +291,7 @@ fn shorten(
   claim list.samples == list.timebase.start_of(list.frames)
   claim result.size == audio.size - (list.samples - old list.samples) * format.sample_bytes()
   claim result == audio or result.size >= list.min_pause * format.sample_bytes()
-  claim is_edit(list, format.sample_bytes(), history.input + audio, history.output + result)
+  claim is_tightened(list, format.sample_bytes(), history.input + audio, history.output + result)
 
   if frames == 0 {
     proof rules.keeping(list, format.sample_bytes(), history, audio)
@@ -298,7 +300,7 @@ fn shorten(
 
   cut = list.add(pause, frames)
   at = cut.first_sample - list.timebase.samples_in(pause.first_frame)
-  joined = format.splice(audio, at, cut.samples, list.timebase.sample_rate * fade_ms / 1000)
+  joined = format.splice(audio, at, cut.samples, list.timebase.sample_rate * crossfade_ms / 1000)
   proof rules.cutting(old list, list, cut, pause, format.sample_bytes(), history, audio, joined)
   joined
 }

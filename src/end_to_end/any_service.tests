@@ -24,7 +24,7 @@ pub fn broadcast(drawn: Service, plan: Plan) -> Broadcast {
   cuts = drawn.read_cuts(ran.cuts())
   drawn.check_cuts(plan, cuts)
   drawn.check_pauses(plan, output, cuts)
-  drawn.check_edit(output, cuts)
+  drawn.check_audio(output, cuts)
   drawn.check_picture(ran.outputs.edl else panic("no edit"), cuts)
   drawn.check_report(plan, output, ran.stderr, ran.exit_code)
   Broadcast { cuts, summary: ran.stderr }

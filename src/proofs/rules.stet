@@ -1,4 +1,4 @@
-// Why an edit is still one as more audio goes through.
+// Why the output stays the tightened input as more audio goes through.
 part of rules
 
 proof fn all_saved(list: CutList, sample: Int) {
@@ -14,11 +14,11 @@ proof fn byte_in_sample(at: Int, sample: Int, width: Int) {
 
 // Audio that's passed on unchanged.
 pub proof fn keeping(list: CutList, width: Int, history: History, audio: [u8]) {
-  require is_edit(list, width, history.input, history.output)
+  require is_tightened(list, width, history.input, history.output)
 
   spec input = history.input + audio
   spec output = history.output + audio
-  claim is_edit(list, width, input, output)
+  claim is_tightened(list, width, input, output)
 
   prove every at in history.input.size..input.size { comes_through(list, width, input, output, at) }
 }
@@ -35,41 +35,41 @@ pub proof fn cutting(
   joined: [u8],
 ) {
   spec start = pause.start(list.timebase)
-  spec fade = list.timebase.sample_rate / 100
+  spec crossfade = list.timebase.sample_rate / 100
   spec input = history.input + audio
   spec output = history.output + joined
 
   require list.cuts == earlier.cuts + [cut], list.pauses == earlier.pauses + [pause]
   require list.timebase == earlier.timebase, cut.is_inside(pause, list.timebase)
-  require is_edit(earlier, width, history.input, history.output)
+  require is_tightened(earlier, width, history.input, history.output)
   require history.input.size == start * width, input.size == pause.end(list.timebase) * width
   require joined.size == audio.size - cut.samples * width
   require every index in 0..(cut.first_sample - start) * width { joined[index] == audio[index] }
-  require every index in (cut.first_sample - start + fade) * width..joined.size {
+  require every index in (cut.first_sample - start + crossfade) * width..joined.size {
     joined[index] == audio[index + cut.samples * width]
   }
 
-  claim is_edit(list, width, input, output)
+  claim is_tightened(list, width, input, output)
 
   prove list.samples == earlier.samples + cut.samples
   prove every at in 0..input.size {
-    is_cut_or_faded(list, at / width) or comes_through(list, width, input, output, at)
+    is_cut_or_crossfaded(list, at / width) or comes_through(list, width, input, output, at)
   } by {
     sample = at / width
     byte_in_sample(at, start, width)
     byte_in_sample(at, cut.first_sample, width)
-    byte_in_sample(at, cut.end() + fade, width)
+    byte_in_sample(at, cut.end() + crossfade, width)
     if sample < start {
       prove saved_before(list.cuts, sample) == saved_before(earlier.cuts, sample)
-      prove if is_cut_or_faded(earlier, sample) { is_cut_or_faded(list, sample) }
+      prove if is_cut_or_crossfaded(earlier, sample) { is_cut_or_crossfaded(list, sample) }
     } else {
       all_saved(earlier, sample)
       if sample < cut.first_sample {
         prove saved_before(list.cuts, sample) == earlier.samples
         prove comes_through(list, width, input, output, at)
-      } else if sample < cut.end() + fade {
-        // The cut and its fade are the only part that changes.
-        prove is_cut_or_faded(list, sample)
+      } else if sample < cut.end() + crossfade {
+        // The cut and its crossfade are the only part that changes.
+        prove is_cut_or_crossfaded(list, sample)
       } else {
         prove comes_through(list, width, input, output, at)
       }
