@@ -12,8 +12,10 @@ import ./pcm
 import ./protection { Protection }
 import ./report
 import ./room { Margin }
-import ./rules { cuts_no_more_than_needed, fades_out }
-import ./tightener { Outcome, Settings, Tightener }
+import ./rules { fades_out }
+import ./settings { Settings }
+import ./survey { Survey }
+import ./tightener { Outcome, Tightener }
 import ./timebase { FrameRate, SampleRate, Timebase }
 import ./timecode { Timecodes }
 
@@ -241,10 +243,15 @@ fn stream(
   edit input: io.Reader,
   settings: Settings,
   protection: Protection,
+  survey: Survey?,
   write: fn([u8]) fails io.Error,
 ) -> Outcome {
   require input.position() == 0, input.end == system.no_limit
-  claim if succeeds { result.keeps_the_rules(settings, protection) }
+  claim if succeeds {
+    result.keeps_the_rules(settings, protection, survey?.length else settings.running_time)
+      and result.follows(survey, settings.slot)
+  }
+
   claim every contents: List<u8> {
     if succeeds and result.read_error is none and io.holds(input.name, contents) {
       took_all_of(contents, result, settings)
@@ -258,17 +265,14 @@ fn stream(
     result.history.input.size + result.stray_bytes == input.position() + input.buffered().size
   }
 
-  claim if succeeds {
-    settings.allows(result.spares, result.spare_frames, result.list.cuts.size)
-  }
-
   spec name = input.name
-  var tightener = Tightener(settings, protection)
+  var tightener = Tightener(settings, protection, survey)
   var tail = Tail(settings.fade_out * settings.format.sample_bytes())
   var sent: ProofOnly<List<u8>> = proof_only([])
   var read_error: Text? = none
   loop {
     invariant tightener.settings == settings and tightener.protection == protection
+    invariant tightener.survey() == survey
     invariant input.name == name and input.end == system.no_limit
     invariant sent + tail.held() == tightener.output()
     invariant tail.limit == settings.fade_out * settings.format.sample_bytes()
@@ -319,7 +323,6 @@ fn read_twice(
   write: fn([u8]) fails io.Error,
 ) -> Outcome {
   require input.position() == 0, input.end == system.no_limit
-  claim if succeeds { result.keeps_the_rules(settings, protection) }
   claim every contents: List<u8> {
     if succeeds and io.holds(input.name, contents) { took_all_of(contents, result, settings) }
   }
@@ -328,7 +331,7 @@ fn read_twice(
   // no frame goes that the real length doesn't need.
   claim if succeeds {
     result.fits_if_it_can(settings.slot)
-      and cuts_no_more_than_needed(result.list, result.input_samples, settings.slot)
+      and result.keeps_the_rules(settings, protection, result.input_samples)
   }
 
   // That's all it can spare, unless the cuts are limited. Then there are never too many, and the
@@ -339,22 +342,20 @@ fn read_twice(
         and (result.input_samples - result.list.samples <= settings.slot
           or longest.saves_at_most(result.spares, max_cuts, result.list.frames))
     } else {
-      result.spare_frames == result.spares.sum()
+      result.offered_frames == result.spares.sum()
     }
   }
 
-  first = stream(edit input, Settings { ..settings, fade_out: 0 }, protection, _ => {})
+  first = stream(edit input, Settings { ..settings, fade_out: 0 }, protection, none, _ => {})
   refuse_if(first.read_error)
   _ = input.seek(0) catch e { fail Failure.bad_input("{e}") }
-  offers = settings.max_cuts.map(max_cuts => longest.choose(first.spares, max_cuts))
-  total_spare: Size = (offers else first.spares).sum()
-  counted = Settings { ..settings, running_time: first.input_samples, total_spare, offers }
+  survey = Survey(first.input_samples, first.spares, settings.max_cuts)
 
-  outcome = stream(edit input, counted, protection, write)
+  outcome = stream(edit input, settings, protection, survey, write)
   refuse_if(outcome.read_error)
-  if outcome.spare_frames != total_spare
-      or outcome.input_samples != first.input_samples
-      or (offers is not none and outcome.spares != first.spares) {
+  if outcome.offered_frames != survey.total_offered
+      or outcome.input_samples != survey.length
+      or (survey.offers is not none and outcome.spares != first.spares) {
     fail Failure.bad_input("the audio changed while it was being read")
   }
 
@@ -392,7 +393,7 @@ fn run(options: Options, settings: Settings) -> Outcome {
         outcome = if is_file {
           read_twice(edit input, settings, protection, write_audio)
         } else {
-          stream(edit input, settings, protection, write_audio)
+          stream(edit input, settings, protection, none, write_audio)
         }
 
         write_cuts(report.cut_list_csv(outcome.list, timecodes))

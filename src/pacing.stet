@@ -5,6 +5,13 @@
 // In a stream, each pause takes its proportion of the remaining excess: its own spare time, over
 // that plus a forecast of the spare time ahead. So if the forecast was too high, later pauses give
 // more.
+import ./survey { Survey }
+
+pub type Pacing = by_forecast(Pacer) | by_survey(Survey, Shares)
+
+pub spec fn Pacing.survey(self) -> Survey? {
+  if self is :by_survey(survey, _) { survey } else { none }
+}
 
 // The forecast starts as if a brisk minute had been heard, so that one early pause can't swing it.
 const assumed_seconds = 60
@@ -52,39 +59,40 @@ fn Pacer.spare_ahead(self) -> Size {
   frames_ahead * spare / (@heard + assumed_seconds * @frames_per_second)
 }
 
-// Shares a file's excess among its pauses. All of its counts are of frames.
+// Shares a file's excess among its pauses, in proportion to their offers. All of its counts are of
+// frames.
 pub type Shares {
   pub readonly excess: Size,
-  pub readonly total_spare: Size,
-  pub readonly spare_heard: Size = 0,
+  pub readonly total_offered: Size,
+  pub readonly offered: Size = 0,  // By the pauses so far.
   pub readonly given: Size = 0,
 }
   // The pauses so far have given their share between them, rounded down.
-  claim if @spare_heard < @total_spare {
-    0 <= min(@excess, @total_spare) * @spare_heard - @given * @total_spare < @total_spare
+  claim if @offered < @total_offered {
+    0 <= min(@excess, @total_offered) * @offered - @given * @total_offered < @total_offered
   } else {
-    @given == min(@excess, @total_spare)
+    @given == min(@excess, @total_offered)
   }
 
   // That's never too much, and the pauses to come can always make up the rest.
-  claim @given <= @excess and @given <= @spare_heard
-  claim @given + max(@total_spare - @spare_heard, 0) >= min(@excess, @total_spare)
+  claim @given <= @excess and @given <= @offered
+  claim @given + max(@total_offered - @offered, 0) >= min(@excess, @total_offered)
 
-pub fn Shares.new(excess: Size, total_spare: Size) -> Shares { Shares { excess, total_spare } }
+pub fn Shares.new(excess: Size, total_offered: Size) -> Shares { Shares { excess, total_offered } }
 
 // Returns how many frames to cut from the pause that has just ended.
-pub fn Shares.allot(edit self, spare: Size) -> Size {
-  claim result <= spare and @given == old @given + result
+pub fn Shares.allot(edit self, offer: Size) -> Size {
+  claim result <= offer and @given == old @given + result
 
   // It's the pause's exact share, rounded down or up.
-  claim if spare > 0 and @spare_heard <= @total_spare {
-    (result * @total_spare - min(@excess, @total_spare) * spare).abs() < @total_spare
+  claim if offer > 0 and @offered <= @total_offered {
+    (result * @total_offered - min(@excess, @total_offered) * offer).abs() < @total_offered
   }
 
   // Rounding the running total, and not each share, makes the shares add up.
-  @spare_heard += spare
-  wanted = min(@excess, @total_spare)
+  @offered += offer
+  wanted = min(@excess, @total_offered)
   earlier = @given
-  @given = if @spare_heard < @total_spare { wanted * @spare_heard / @total_spare } else { wanted }
+  @given = if @offered < @total_offered { wanted * @offered / @total_offered } else { wanted }
   @given - earlier
 }

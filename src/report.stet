@@ -2,7 +2,8 @@
 import ./cuts { CutList }
 import ./elapsed { clock_text }
 import ./longest { cuts_needed }
-import ./tightener { Outcome, Settings }
+import ./settings { Settings }
+import ./tightener { Outcome }
 import ./timebase { Timebase }
 import ./timecode { Timecodes }
 
@@ -121,8 +122,7 @@ pub fn summary(settings: Settings, outcome: Outcome) -> Text {
 // The least limit on cuts that would meet the slot, if the one that was given is too low.
 fn limit_that_fits(settings: Settings, outcome: Outcome) -> Size? {
   max_cuts = try settings.max_cuts
-  excess = settings.timebase.frames_covering(max(outcome.input_samples - settings.slot, 0))
-  needed = try cuts_needed(outcome.spares, excess)
+  needed = try cuts_needed(outcome.spares, settings.excess_frames(outcome.input_samples))
   if needed > max_cuts { needed } else { none }
 }
 

@@ -30,7 +30,7 @@ const planned = Settings {
 }
 
 fn outcome_of(input_samples: Size, stray_bytes: Size = 0) -> Outcome {
-  Outcome { list: two_cuts(), input_samples, stray_bytes, spares: [15, 40], spare_frames: 55 }
+  Outcome { list: two_cuts(), input_samples, stray_bytes, spares: [15, 40], offered_frames: 55 }
 }
 
 test "the summary says how much couldn't be saved" {

@@ -1,56 +1,29 @@
 // The filter. It takes audio a frame at a time, and holds back only the pause that's in progress.
 import ./cuts { CutList, Pause, are_over_by }
 import ./lookahead { Lookahead }
-import ./longest { MaxCuts }
-import ./pacing { Pacer, Shares }
+import ./pacing { Pacer, Pacing, Shares }
 import ./pcm { Format }
 import ./protection { Protection, Span }
-import ./room { Margin, Room }
+import ./room { Room }
 import ./rules {
   History, avoids_passages, cuts_no_more_than_needed, cuts_only_pauses, is_tightened,
 }
-import ./timebase { Timebase }
+import ./settings { Settings }
+import ./survey { Survey, allows }
 
 const crossfade_ms = 10
 
 // A pause with this much to spare is ended, and a new one begins, so dead air can't fill memory.
 const longest_spare_seconds = 60
 
-// The four lengths are in samples.
-pub data Settings {
-  format: Format,
-  timebase: Timebase,
-  running_time: Size,
-  slot: Size,
-  min_pause: Size,
-  margin: Margin,
-  fade_out: Size = 0,
-  max_cuts: MaxCuts? = none,
-  total_spare: Size? = none,   // The frames that all the pauses may give, if they've been counted.
-  offers: List<Size>? = none,  // What each of an Outcome's `spares` may give, under `max_cuts`.
-}
-
-// This is the fewest frames that bring the running time within the slot.
-spec fn Settings.has_excess(self, frames: Int) -> Bool {
-  @running_time - @timebase.start_of(frames) <= @slot
-    and every fewer in 0..frames { @running_time - @timebase.start_of(fewer) > @slot }
-}
-
-// Pauses with these `spares` may give this many frames between them, in this many cuts.
-pub spec fn Settings.allows(self, spares: [Size], frames: Int, cuts: Int) -> Bool {
-  offers = @offers else return frames == spares.sum()
-  cuts <= offers[..min(spares.size, offers.size)].count(offer => offer > 0)
-}
-
 pub type Tightener {
   pub readonly settings: Settings,
   pub readonly protection: Protection,
   room: Room,
   lookahead: Lookahead,
-  pacer: Pacer,
-  shares: Shares?,          // These take the pacer's place, if the pauses have been counted.
-  spares: List<Size> = [],  // What each pause that has ended could spare, unless that's nothing.
-  spare_frames: Size = 0,   // How much of that they were allowed to give.
+  pacing: Pacing,
+  spares: List<Size> = [],   // What each pause that has ended could spare, unless that's nothing.
+  offered_frames: Size = 0,  // How much of that they were allowed to give.
   list: CutList,
   pause: Pause = Pause { first_frame: 0, frames: 0 },  // It ends where the next frame starts.
   pause_audio: List<u8> = [],
@@ -71,19 +44,18 @@ pub type Tightener {
   // Only pauses are cut, and by no more than the slot needs.
   claim @history.was_quiet.size == @pause.first_frame + @pause.frames
   claim @history.is_pause(@pause) and cuts_only_pauses(@list, @history)
-  claim cuts_no_more_than_needed(@list, max(@settings.running_time, @heard()), @settings.slot)
+  claim cuts_no_more_than_needed(@list, max(@expected_length(), @heard()), @settings.slot)
 
-  // If the pauses have been counted, those that have ended have given their share.
-  claim (@shares is none) == (@settings.total_spare is none)
-  claim if @shares is some(shares) {
-    @settings.total_spare == shares.total_spare
-      and @settings.has_excess(shares.excess)
-      and shares.spare_heard == @spare_frames
+  // In a file's second reading, the pauses that have ended have given their share.
+  claim if @pacing is :by_survey(survey, shares) {
+    shares.total_offered == survey.total_offered
+      and @settings.has_excess(survey.length, shares.excess)
+      and shares.offered == @offered_frames
       and shares.given == @list.frames
   }
 
   // Every pause may give all it can spare, or else only those that have an offer are cut.
-  claim @settings.allows(@spares, @spare_frames, @list.cuts.size)
+  claim allows(@survey(), @spares, @offered_frames, @list.cuts.size)
 
   // What has been returned is all that came before the pause, without the listed cuts.
   claim @history.input.size == @bytes_in(@pause.start(@list.timebase))
@@ -92,6 +64,11 @@ pub type Tightener {
 // All the audio that has been pushed, and all that has been returned.
 pub spec fn Tightener.input(self) -> [u8] { @history.input + @pause_audio }
 pub spec fn Tightener.output(self) -> [u8] { @history.output }
+
+pub spec fn Tightener.survey(self) -> Survey? { @pacing.survey() }
+
+// A stream has to trust the stated running time.
+spec fn Tightener.expected_length(self) -> Int { @survey()?.length else @settings.running_time }
 
 // How many samples have been pushed.
 spec fn Tightener.heard(self) -> Int { @pause.end(@list.timebase) }
@@ -107,48 +84,73 @@ pub data Outcome {
   input_samples: Size,
   stray_bytes: Size,         // Those of an unfinished last sample, which is dropped.
   spares: List<Size>,        // What each pause could spare, unless that's nothing.
-  spare_frames: Size,        // How much of that they were allowed to give.
+  offered_frames: Size,      // How much of that they were allowed to give.
   unfaded: Size = 0,         // The protected samples that the fade-out left as they were.
   read_error: Text? = none,  // What ended the audio, if it wasn't closed.
   history: ProofOnly<History> = proof_only(History {}),
 }
 
-// All that's promised of a whole run, besides what holds of any CutList.
-pub spec fn Outcome.keeps_the_rules(self, settings: Settings, protection: Protection) -> Bool {
+// All that's promised of a whole run, besides what holds of any CutList. The recording was expected
+// to be `length` samples long.
+pub spec fn Outcome.keeps_the_rules(
+  self,
+  settings: Settings,
+  protection: Protection,
+  length: Int,
+) -> Bool {
   @list.timebase == settings.timebase
     and @list.min_pause == settings.min_pause
     and @history.input.size == @input_samples * settings.format.sample_bytes()
     and is_tightened(@list, settings.format.sample_bytes(), @history.input, @history.output)
     and avoids_passages(@list, protection)
     and cuts_only_pauses(@list, @history)
-    and cuts_no_more_than_needed(@list, max(settings.running_time, @input_samples), settings.slot)
-    and if settings.running_time == @input_samples and settings.total_spare == @spare_frames {
-      @fits_if_it_can(settings.slot)
+    and cuts_no_more_than_needed(@list, max(length, @input_samples), settings.slot)
+}
+
+// The pauses gave only what they were allowed to, and if the survey was right, as much as they
+// could.
+pub spec fn Outcome.follows(self, survey: Survey?, slot: Int) -> Bool {
+  allows(survey, @spares, @offered_frames, @list.cuts.size)
+    and if survey?.length == @input_samples and survey?.total_offered == @offered_frames {
+      @fits_if_it_can(slot)
     }
 }
 
 // The slot is met, or else the pauses have given all that they may.
 pub spec fn Outcome.fits_if_it_can(self, slot: Int) -> Bool {
-  @input_samples - @list.samples <= slot or @list.frames == @spare_frames
+  @input_samples - @list.samples <= slot or @list.frames == @offered_frames
 }
 
 pub fn Outcome.output_samples(self) -> Size { @input_samples - @list.samples }
 
-pub fn Tightener.new(settings: Settings, take protection: Protection) -> Tightener {
+fn start_pacing(settings: Settings, protection: Protection, survey: Survey?) -> Pacing {
+  if survey is some(found) {
+    return :by_survey(found, Shares(settings.excess_frames(found.length), found.total_offered))
+  }
+
+  timebase = settings.timebase
+  unprotected = protection.unprotected_samples(Span { start: 0, end: settings.running_time })
+  :by_forecast(Pacer(timebase.frame_rate.nominal, timebase.frames_covering(unprotected)))
+}
+
+pub fn Tightener.new(
+  settings: Settings,
+  take protection: Protection,
+  survey: Survey? = none,
+) -> Tightener {
   claim result.settings == settings and result.protection == old protection
+  claim result.survey() == survey
   claim result.heard() == 0 and result.withheld() == 0
   claim result.input() == [] and result.output() == []
 
   timebase = settings.timebase
-  unprotected = protection.unprotected_samples(Span { start: 0, end: settings.running_time })
-  excess = timebase.frames_covering(max(settings.running_time - settings.slot, 0))
+  pacing = start_pacing(settings, protection, survey)
   Tightener {
     settings,
     protection,
     room: Room(timebase.frame_rate.nominal, settings.margin, settings.format.channels),
     lookahead: Lookahead(settings.format, timebase, settings.margin),
-    pacer: Pacer(timebase.frame_rate.nominal, timebase.frames_covering(unprotected)),
-    shares: settings.total_spare.map(total_spare => Shares(excess, total_spare)),
+    pacing,
     list: CutList(timebase, settings.min_pause),
   }
 }
@@ -174,6 +176,7 @@ fn Tightener.is_quiet(self, levels: [F64]) -> Bool {
 pub fn Tightener.push(edit self, frame: [u8], following: [u8]) -> List<u8> {
   require frame.size == @next_frame_bytes()
   claim @settings == old @settings and @protection == old @protection
+  claim @survey() == (old self).survey()
   claim @input() == (old self).input() + frame and @output() == (old self).output() + result
 
   // Every byte is counted, and is then returned, held back or listed as cut.
@@ -202,7 +205,7 @@ pub fn Tightener.push(edit self, frame: [u8], following: [u8]) -> List<u8> {
 
   levels = @settings.format.levels(frame)
   @room.hear(levels)
-  @pacer.count_frame()
+  if edit @pacing is :by_forecast(pacer) { pacer.count_frame() }
   if not @is_quiet(levels) { return @pass_through(frame) }
 
   @pause.frames += 1
@@ -225,15 +228,13 @@ fn Tightener.pass_through(edit self, frame: [u8]) -> List<u8> {
   audio
 }
 
-// The most frames that the pause in progress may give. One that the first reading didn't see gives
-// none, and the file is refused at its end for having changed.
+// The most frames that the pause in progress may give.
 fn Tightener.offer(self) -> Size {
   claim result <= @list.spare_frames(@pause)
-  claim if @settings.offers is none { result == @list.spare_frames(@pause) }
+  claim if @survey()?.offers is none { result == @list.spare_frames(@pause) }
 
   spare = @list.spare_frames(@pause)
-  offers = @settings.offers else return spare
-  min(spare, offers.get(@spares.size) else 0)
+  if @pacing is :by_survey(survey, _) { survey.offer(@spares.size, spare) } else { spare }
 }
 
 // What each pause so far can spare, with the one in progress.
@@ -252,18 +253,19 @@ fn Tightener.end_pause(edit self) -> List<u8> {
   claim result == old @pause_audio or result.size >= @bytes_in(@settings.min_pause)
   claim @pause.frames == 0 and @pause.first_frame == old @pause.first_frame + old @pause.frames
   claim @history == (old @history).after(old @pause_audio, result)
-  claim @spare_frames == old @spare_frames + (old self).offer()
-  claim @spares == (old self).all_spares()
+  claim @offered_frames == old @offered_frames + (old self).offer()
+  claim @spares == (old self).all_spares() and @survey() == (old self).survey()
 
-  spare = @offer()
-  frames = if edit @shares is some(shares) {
-    shares.allot(spare)
-  } else {
-    // The excess grows if the recording outlasts its running time.
-    @pacer.allot(spare, @excess_frames(max(@settings.running_time, @next_frame().start)))
+  offer = @offer()
+
+  // A stream's excess grows if it outlasts its running time.
+  stream_length = max(@settings.running_time, @next_frame().start)
+  frames = match edit @pacing {
+    :by_forecast(pacer) => pacer.allot(offer, frames_to_go(@settings, @list, stream_length))
+    :by_survey(_, shares) => shares.allot(offer)
   }
 
-  @spare_frames += spare
+  @offered_frames += offer
   record_spare(edit @spares, @list.spare_frames(@pause))
   audio = shorten(edit @list, @pause, frames, @settings.format, @pause_audio, @history)
   @history = proof_only(@history.after(@pause_audio, audio))
@@ -306,13 +308,13 @@ fn shorten(
 }
 
 // The frames that still have to go, if the recording is `length` samples long.
-fn Tightener.excess_frames(self, length: Size) -> Size {
-  claim length - @list.timebase.start_of(@list.frames + result) <= @settings.slot
+fn frames_to_go(settings: Settings, list: CutList, length: Size) -> Size {
+  claim length - settings.timebase.start_of(list.frames + result) <= settings.slot
   claim every frames in 0..result {
-    length - @list.timebase.start_of(@list.frames + frames) > @settings.slot
+    length - settings.timebase.start_of(list.frames + frames) > settings.slot
   }
 
-  max(@list.timebase.frames_covering(max(length - @settings.slot, 0)) - @list.frames, 0)
+  max(settings.excess_frames(length) - list.frames, 0)
 }
 
 // Takes what's left after the last whole frame, and returns the end of the audio.
@@ -327,15 +329,15 @@ pub fn Tightener.finish(take self, rest: [u8]) -> (List<u8>, Outcome) {
   claim result.1.history.input == (old self).input() + rest[..rest.size - result.1.stray_bytes]
   claim result.1.history.output == (old self).output() + result.0
   claim result.1.history.was_quiet == old @history.was_quiet
-  claim result.1.keeps_the_rules(old @settings, old @protection)
-  claim (old @settings).allows(result.1.spares, result.1.spare_frames, result.1.list.cuts.size)
+  claim result.1.keeps_the_rules(old @settings, old @protection, (old self).expected_length())
+  claim result.1.follows((old self).survey(), old @settings.slot)
   claim result.1.spares == (old self).all_spares()
 
   // A closing pause gives up what the real length needs, or else all that it may.
-  spec spare = (old self).offer()
-  claim result.1.spare_frames == old @spare_frames + spare
+  spec offer = (old self).offer()
+  claim result.1.offered_frames == old @offered_frames + offer
   claim result.1.input_samples - result.1.list.samples <= old @settings.slot
-    or result.1.list.frames == old @list.frames + spare
+    or result.1.list.frames == old @list.frames + offer
   claim result.1.list.frames == old @list.frames
     or cuts_no_more_than_needed(result.1.list, result.1.input_samples, old @settings.slot)
 
@@ -344,10 +346,11 @@ pub fn Tightener.finish(take self, rest: [u8]) -> (List<u8>, Outcome) {
   stray_bytes = rest.size % width
 
   // The real length is known now, and there's no later pause to share the excess with.
-  spare_frames = @spare_frames + @offer()
-  frames = min(@offer(), @excess_frames(input_samples))
-  prove if @settings.running_time == input_samples and @settings.total_spare == spare_frames {
-    frames == @excess_frames(input_samples) or @list.frames + frames == spare_frames
+  offered_frames = @offered_frames + @offer()
+  needed = frames_to_go(@settings, @list, input_samples)
+  frames = min(@offer(), needed)
+  prove if @survey()?.length == input_samples and @survey()?.total_offered == offered_frames {
+    frames == needed or @list.frames + frames == offered_frames
   }
 
   record_spare(edit @spares, @list.spare_frames(@pause))
@@ -359,6 +362,6 @@ pub fn Tightener.finish(take self, rest: [u8]) -> (List<u8>, Outcome) {
   history: ProofOnly<History> = proof_only(before_tail.after(tail, tail))
   (
     audio,
-    Outcome { list: @list, input_samples, stray_bytes, spares: @spares, spare_frames, history },
+    Outcome { list: @list, input_samples, stray_bytes, spares: @spares, offered_frames, history },
   )
 }

@@ -2,7 +2,7 @@ import ./cuts { Cut }
 import ./pcm { Encoding }
 import ./recordings { Part, Sound, Video, interleave, mono, noise, record }
 import ./services { FewChannels, saved_before }
-import ./timebase { FrameRate }
+import ./timebase { FrameRate, Timebase }
 
 // A sample is a millisecond, and a frame is 40 samples.
 fn plain_settings(running_time: Size, slot: Size) -> Settings {
