@@ -3,7 +3,9 @@
 import ./cuts { CutList }
 import ./pcm { Format }
 import ./protection { Protection, Span }
-import ./rules { fades_out, sample_of }
+import ./rules { avoids_passages, fades_out, sample_of }
+import ./settings { Settings }
+import ./tightener { Outcome }
 
 // Holds back the last `limit` bytes of the result, since a stream may end at any time.
 pub type Tail {
@@ -35,14 +37,52 @@ pub fn Tail.push(edit self, take audio: List<u8>) -> List<u8> {
   copy @buffer[start..@released]
 }
 
+// The last of the result's audio, and how many of its samples were protected from the fade.
+pub data Ending { audio: List<u8>, unfaded: Size }
+
+// Fades what the tail holds once the filter has finished. The rest was `released` before.
+pub fn finish(
+  tail: Tail,
+  released: ProofOnly<List<u8>>,
+  outcome: Outcome,
+  settings: Settings,
+  protection: Protection,
+) -> Ending {
+  spec tightened = outcome.history.output
+
+  proved require released + tail.held() == tightened, avoids_passages(outcome.list, protection)
+  proved require tightened.size
+    == (outcome.input_samples - outcome.list.samples) * settings.format.sample_bytes()
+
+  claim fades_out(
+    outcome.list,
+    protection,
+    settings.format,
+    settings.fade_out,
+    tightened,
+    released + result.audio,
+  )
+
+  fade = FadeOut {
+    format: settings.format,
+    length: settings.fade_out,
+    end: outcome.output_samples(),
+    protection: protection.after(outcome.list.cuts),
+  }
+
+  audio = fade.apply(tail.held())
+  proof completes(fade, outcome.list, protection, released, tail.held(), audio)
+  Ending { audio, unfaded: fade.protected_samples() }
+}
+
 // A fade over the `length` samples before `end`. Its positions are in the result, after the cuts.
-pub data FadeOut { format: Format, length: Size, end: Size, protection: Protection }
+data FadeOut { format: Format, length: Size, end: Size, protection: Protection }
 
 // The samples that it covers, which are fewer than `length` if the whole result is.
 fn FadeOut.span(self) -> Span { Span { start: max(@end - @length, 0), end: @end } }
 
 // How many of those it has to leave as they are.
-pub fn FadeOut.protected_samples(self) -> Size {
+fn FadeOut.protected_samples(self) -> Size {
   span = @span()
   span.end - span.start - @protection.unprotected_samples(span)
 }
@@ -59,7 +99,7 @@ spec fn FadeOut.turns(self, audio: [u8], faded: [u8], at: Int) -> Bool {
 }
 
 // Takes the audio that the fade covers. Protected samples come through as they are, even here.
-pub fn FadeOut.apply(self, audio: [u8]) -> List<u8> {
+fn FadeOut.apply(self, audio: [u8]) -> List<u8> {
   require audio.size == min(@length, @end) * @format.sample_bytes()
   claim result.size == audio.size
   claim every at in @span().start..@end { @turns(audio, result, at) }
@@ -83,7 +123,7 @@ pub fn FadeOut.apply(self, audio: [u8]) -> List<u8> {
 }
 
 // The audio that was `released` from the tail, and then what it `held` once that's been `faded`.
-pub proof fn completes(
+proof fn completes(
   fade: FadeOut,
   list: CutList,
   protection: Protection,

@@ -6,7 +6,7 @@ import system
 import ./cues
 import ./edl
 import ./elapsed { Elapsed }
-import ./fade_out { FadeOut, Tail }
+import ./fade_out { Tail }
 import ./longest
 import ./options { Options }
 import ./protection { Protection }
@@ -225,20 +225,10 @@ fn stream(
 
   (audio, outcome) = tightener.finish(input.buffered())
   send(tail.push(audio), edit sent, write)
-  fade = FadeOut {
-    format: settings.format,
-    length: settings.fade_out,
-    end: outcome.output_samples(),
-    protection: protection.after(outcome.list.cuts),
-  }
-
-  ending = fade.apply(tail.held())
-  prove outcome.history.output.size == fade.end * settings.format.sample_bytes()
-  prove sent + tail.held() == outcome.history.output
-  proof fade_out.completes(fade, outcome.list, protection, sent, tail.held(), ending)
-  send(ending, edit sent, write)
+  ending = fade_out.finish(tail, sent, outcome, settings, protection)
+  send(ending.audio, edit sent, write)
   confirm_sent(sent, outcome, settings, protection)
-  Outcome { ..outcome, unfaded: fade.protected_samples(), read_error }
+  Outcome { ..outcome, unfaded: ending.unfaded, read_error }
 }
 
 // Runs a file through as a stream to measure it and its pauses, and then again to share the excess.
