@@ -30,37 +30,17 @@ fn run(options: Options, settings: Settings) -> Outcome {
 
   check_files(options) catch io.Error(e) { fail Failure.bad_input("{e}") }
   protection = read_cue_sheet(options.cues.path(), options.running_time, settings.timebase)
-  var input = open_audio(options.input?.path(), settings) catch io.Error(e) {
+  var recording = open_recording(options.input?.path(), settings) catch io.Error(e) {
     fail Failure.bad_input("{e}")
   }
 
-  is_file = file_size(options.input?.path(), input) is not none
-  var finished: Outcome? = none
-
-  // The lists are opened first, so that a bad name is found before the stream is used up.
-  save_edl(options.edl, write_edl => {
-    io.save_or_print(options.cuts.path(), write_cuts => {
-      io.save_or_print(options.out?.path(), write_audio => {
-        outcome = if is_file {
-          read_twice(edit input, settings, protection, write_audio)
-        } else {
-          stream(edit input, settings, protection, none, write_audio)
-        }
-
-        write_cuts(report.cut_list_csv(outcome.list, timecodes))
-        finished = outcome
-      })
-    })
-
-    // This comes last, so that losing it can't cost the only copy of a stream's audio.
-    if options.edl is not none and finished is some(outcome) {
-      write_edl(edl.cmx_3600(outcome.list, outcome.input_samples, timecodes))
-    }
-  }) catch io.Error(e) {
+  save_outputs(
+    options,
+    timecodes,
+    write => recording.tighten(settings, protection, write),
+  ) catch io.Error(e) {
     fail Failure.write_failed("{e}")
   }
-
-  finished else panic("the audio was saved, so the stream has finished")
 }
 
 table exit_code(verdict: report.Verdict) -> u8 {

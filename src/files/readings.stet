@@ -1,6 +1,18 @@
 // Takes the audio through the filter and the fade-out: once for a stream, and twice for a file.
 part of main
 
+fn Recording.tighten(
+  edit self,
+  settings: Settings,
+  protection: Protection,
+  write: fn([u8]) fails io.Error,
+) -> Outcome {
+  match edit self {
+    :file(input) => read_twice(edit input, settings, protection, write)
+    :stream(input) => read_once(edit input, settings, protection, none, write)
+  }
+}
+
 // Writes audio, and records for the claims that it was written.
 fn send(audio: [u8], edit sent: ProofOnly<List<u8>>, write: fn([u8]) fails io.Error) {
   write(audio)
@@ -26,7 +38,8 @@ spec fn took_all_of(contents: [u8], outcome: Outcome, settings: Settings) -> Boo
     and outcome.stray_bytes < settings.format.sample_bytes()
 }
 
-fn stream(
+// This is a stream's only reading, or either of a file's. Only a file's second has a survey.
+fn read_once(
   edit input: io.Reader,
   settings: Settings,
   protection: Protection,
@@ -75,7 +88,7 @@ fn stream(
 
     size = tightener.next_frame_bytes()
     if read_error is none {
-      read_error = fill(edit input, size + tightener.lookahead_bytes())
+      read_error = read_ahead(edit input, size + tightener.lookahead_bytes())
     }
 
     if input.buffered().size < size { break }
@@ -123,12 +136,12 @@ fn read_twice(
     }
   }
 
-  first = stream(edit input, Settings { ..settings, fade_out: 0 }, protection, none, _ => {})
+  first = read_once(edit input, Settings { ..settings, fade_out: 0 }, protection, none, _ => {})
   refuse_if(first.read_error)
   _ = input.seek(0) catch e { fail Failure.bad_input("{e}") }
   survey = Survey(first.input_samples, first.spares, settings.max_cuts)
 
-  outcome = stream(edit input, settings, protection, survey, write)
+  outcome = read_once(edit input, settings, protection, survey, write)
   refuse_if(outcome.read_error)
   if outcome.offered_frames != survey.total_offered
       or outcome.input_samples != survey.length
