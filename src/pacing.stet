@@ -13,6 +13,14 @@ pub spec fn Pacing.survey(self) -> Survey? {
   if self is :by_survey(survey, _) { survey } else { none }
 }
 
+// Takes note of an unprotected frame, which only a forecast needs.
+pub fn Pacing.count_frame(edit self) {
+  claim @survey() == (old self).survey()
+  claim if old self is :by_survey(_, _) { self == old self }
+
+  if edit self is :by_forecast(pacer) { pacer.count_frame() }
+}
+
 // The forecast starts as if a brisk minute had been heard, so that one early pause can't swing it.
 const assumed_seconds = 60
 const assumed_spare_seconds = 3
@@ -38,7 +46,7 @@ pub fn Pacer.new(frames_per_second: Size, unprotected_frames: Size) -> Pacer {
   Pacer { frames_per_second, forecast_frames: max(unprotected_frames - reserve, 0) }
 }
 
-pub fn Pacer.count_frame(edit self) { @heard += 1 }
+fn Pacer.count_frame(edit self) { @heard += 1 }
 
 // Returns how many frames to cut from the pause that has just ended.
 pub fn Pacer.allot(edit self, spare: Size, excess: Size) -> Size {

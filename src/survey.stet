@@ -27,3 +27,24 @@ pub spec fn allows(survey: Survey?, spares: [Size], frames: Int, cuts: Int) -> B
   offers = survey?.offers else return frames == spares.sum()
   cuts <= offers[..min(spares.size, offers.size)].count(offer => offer > 0)
 }
+
+// That still holds after one more pause, if what's `given` from it is within its offer.
+pub proof fn allows_another(
+  survey: Survey?,
+  spares: [Size],
+  frames: Int,
+  cuts: Int,
+  spare: Size,
+  given: Size,
+) {
+  spec offer = if survey is some(found) { found.offer(spares.size, spare) } else { spare }
+
+  require allows(survey, spares, frames, cuts), given <= offer
+
+  claim allows(
+    survey,
+    if spare > 0 { spares + [spare] } else { spares },
+    frames + offer,
+    if given > 0 { cuts + 1 } else { cuts },
+  )
+}

@@ -9,7 +9,7 @@ import ./rules {
   History, avoids_passages, cuts_no_more_than_needed, cuts_only_pauses, is_tightened,
 }
 import ./settings { Settings }
-import ./survey { Survey, allows }
+import ./survey { Survey, allows, allows_another }
 
 const crossfade_ms = 10
 
@@ -205,7 +205,7 @@ pub fn Tightener.push(edit self, frame: [u8], following: [u8]) -> List<u8> {
 
   levels = @settings.format.levels(frame)
   @room.hear(levels)
-  if edit @pacing is :by_forecast(pacer) { pacer.count_frame() }
+  @pacing.count_frame()
   if not @is_quiet(levels) { return @pass_through(frame) }
 
   @pause.frames += 1
@@ -256,6 +256,7 @@ fn Tightener.end_pause(edit self) -> List<u8> {
   claim @offered_frames == old @offered_frames + (old self).offer()
   claim @spares == (old self).all_spares() and @survey() == (old self).survey()
 
+  spare = @list.spare_frames(@pause)
   offer = @offer()
 
   // A stream's excess grows if it outlasts its running time.
@@ -266,8 +267,16 @@ fn Tightener.end_pause(edit self) -> List<u8> {
   }
 
   @offered_frames += offer
-  record_spare(edit @spares, @list.spare_frames(@pause))
+  record_spare(edit @spares, spare)
   audio = shorten(edit @list, @pause, frames, @settings.format, @pause_audio, @history)
+  proof allows_another(
+    @survey(),
+    old @spares,
+    old @offered_frames,
+    old @list.cuts.size,
+    spare,
+    frames,
+  )
   @history = proof_only(@history.after(@pause_audio, audio))
   @pause = Pause { first_frame: @pause.first_frame + @pause.frames, frames: 0 }
   @pause_audio.clear()
