@@ -8,20 +8,21 @@ None.
    fade-out. A cue that I give is protected, or the run is refused. A comment is never a cue.
 2. Only pauses are cut, within the limits that README.md gives, so nothing is cut while any channel
    is more than the margin above its own room. No pause is cut below the minimum length.
-3. Every cut is a whole number of video frames, so the picture stays in step with the sound. At 29.97,
-   where a frame isn't a whole number of samples, that's to within one sample over all the cuts.
+3. Every cut is a whole number of video frames, so the picture stays in step with the sound. At
+   29.97, where a frame isn't a whole number of samples, that's to within one sample over all the
+   cuts.
 4. The listed cuts add up exactly to the difference in running time, and the picture's edit keeps
    every whole frame that isn't in one of them, once and in order, and no other.
 5. No more is cut than the slot needs. A file goes by its real length. A stream has to trust the
    stated running time until it ends.
-6. A file meets its slot whenever its pauses can spare enough, in as many cuts as `--max-cuts` allows.
-   There are never more cuts than that, even if the slot is missed.
+6. A file meets its slot whenever its pauses can spare enough, in as many cuts as `--max-cuts`
+   allows. There are never more cuts than that, even if the slot is missed.
 7. If the result is still too long for the slot, I'm told by how much.
 8. The fade-out changes only the result's last N samples, where N is its length, and makes none of
    them louder. It changes neither the result's length nor any cut.
 9. A refused run leaves the named outputs as they were.
-10. A stream that breaks off keeps all that was read of it, since it may be the only copy. That takes
-    a run that isn't interrupted, and that can write its audio and its cut list.
+10. A stream that breaks off keeps all that was read of it, since it may be the only copy. That
+    takes a run that isn't interrupted, and that can write its audio and its cut list.
 
 ## Other rules
 
@@ -38,8 +39,8 @@ None.
   digitally silent. Something much louder on any one channel is enough for all their rooms.
 - Digital silence on just some of the channels is their room, as it would be behind a noise gate.
 - For README.md's rule on two mutes, a mute is measured in whole unprotected frames. Two are in one
-  minute if less than a minute lies between them, and the minute with none counts from the last one's
-  end. A cue's time and its silence don't count, but its sound ends a mute or a blank leader.
+  minute if less than a minute lies between them, and the minute with none counts from the last
+  one's end. A cue's time and its silence don't count, but its sound ends a mute or a blank leader.
 
 ### Cutting and fading
 - The excess is rounded up to a frame, so the result may be under the slot by less than a frame. A
@@ -47,14 +48,14 @@ None.
 - Each of a file's pauses gives its share of the excess, in proportion to the frames it can spare,
   rounded down or up. A share may round down to nothing, which leaves fewer cuts than `--max-cuts`.
 - A stream's cuts aim to be done before the last eighth of the unprotected time, or its last ten
-  seconds if that's more. A stream that outlasts the running time adds to the excess, and the summary
-  uses its real length.
+  seconds if that's more. A stream that outlasts the running time adds to the excess, and the
+  summary uses its real length.
 - A cut is in the middle of its pause, and its crossfade is linear. At least two frames of a pause
   stay, whatever the minimum is.
 - Each part of a pause with over a minute to spare keeps the minimum.
-- `--fade-out` is rounded to the nearest sample, half up, to give N. README.md's formula holds even if
-  the result has fewer than N samples. Protected samples count toward k, and don't affect the exit
-  code.
+- `--fade-out` is rounded to the nearest sample, half up, to give N. README.md's formula holds even
+  if the result has fewer than N samples. Protected samples count toward k, and don't affect the
+  exit code.
 
 ### The cue sheet
 - Cues may overlap, come in any order and run past the end. One that starts at or after the running
@@ -70,8 +71,8 @@ None.
 - A regular file is a *file* even if it's named through a link, such as /dev/stdin. It's refused if
   its length or its spare time changes between the two readings, or with `--max-cuts`, that of any
   one pause.
-- With `--max-cuts`, a stream is refused before any of it is read. Nothing more is read from a stream
-  after its first error.
+- With `--max-cuts`, a stream is refused before any of it is read. Nothing more is read from a
+  stream after its first error.
 - Audio with no whole sample is refused. An unfinished last sample is dropped and reported.
 - Audio on a standard stream that's a terminal is refused. So is an output that is an input or
   another output, and audio or an edit that goes where standard error does, but any of them may be
