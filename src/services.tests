@@ -23,8 +23,8 @@ pub data Studio {
 }
 
 // Positions and lengths are in samples.
-pub data Stretch { sound: Sound, start: Int, end: Int, is_protected: Bool }
-pub data Service { studio: Studio, stretches: List<Stretch> }
+pub data Segment { sound: Sound, start: Int, end: Int, is_protected: Bool }
+pub data Service { studio: Studio, segments: List<Segment> }
 pub type Source = stream | file
 
 pub data Plan {
@@ -49,7 +49,7 @@ pub type FadeOutMs = Int where 0 <= it <= 10_000
 
 // It opens with speech and a pause, so that the room is learned.
 pub fn Service.new(studio: Studio, parts: [Part] = []) -> Service {
-  var service = Service { studio, stretches: [] }
+  var service = Service { studio, segments: [] }
   service.play(:speech, 1000)
   service.play(:room, 1000)
   for part in parts { service.play(part.sound, part.length(), part.is_protected) }
@@ -58,15 +58,15 @@ pub fn Service.new(studio: Studio, parts: [Part] = []) -> Service {
 
 pub fn Service.play(edit self, sound: Sound, ms: Int, is_protected: Bool = false) {
   start = @length()
-  @stretches.push(Stretch { sound, start, end: start + @samples_in(ms), is_protected })
+  @segments.push(Segment { sound, start, end: start + @samples_in(ms), is_protected })
 }
 
 pub fn Service.samples_in(self, ms: Int) -> Int { ms * @studio.rate / 1000 }
-pub fn Service.length(self) -> Int { @stretches.last()?.end else 0 }
+pub fn Service.length(self) -> Int { @segments.last()?.end else 0 }
 
 // The running time stays past the last cue's start, since the sheet would otherwise be refused.
 pub fn Service.stated_length(self, error: Misstatement) -> Int {
-  last_cue = @stretches.last_where(stretch => stretch.is_protected)?.start else 0
+  last_cue = @segments.last_where(segment => segment.is_protected)?.start else 0
   max(@length() + @samples_in(error), last_cue + 1)
 }
 
@@ -75,7 +75,7 @@ fn Service.format(self) -> Format {
 }
 
 pub fn Service.audio(self) -> List<u8> {
-  record(@stretches.map(each => (each.sound, each.end - each.start)), @format())
+  record(@segments.map(each => (each.sound, each.end - each.start)), @format())
 }
 
 fn Service.time(self, samples: Int, rounding: Round) -> Text {
@@ -86,10 +86,10 @@ fn Service.time(self, samples: Int, rounding: Round) -> Text {
 // The cues come last first, and their times are rounded inward.
 pub fn Service.cue_sheet(self) -> Text {
   var lines: List<Text> = ["# Sunday", ""]
-  for stretch in reverse @stretches {
-    if stretch.is_protected {
+  for segment in reverse @segments {
+    if segment.is_protected {
       kind = ["prayer", "Hymn #304", "music", "silence"][lines.size % 4]
-      lines.push("{@time(stretch.start, :ceiling)} {@time(stretch.end, :floor)} {kind}")
+      lines.push("{@time(segment.start, :ceiling)} {@time(segment.end, :floor)} {kind}")
     }
   }
 
@@ -173,18 +173,18 @@ pub fn Service.check_shares(self, plan: Plan, spares: [Cut], cuts: [Cut]) {
 pub fn Service.check_pauses(self, plan: Plan, output: [u8], cuts: [Cut]) {
   input = @audio()
   width = @studio.encoding.bytes * @studio.channels
-  untouchable = @stretches.filter(each => each.is_protected or each.sound is :speech)
-  for index, stretch in untouchable {
+  untouchable = @segments.filter(each => each.is_protected or each.sound is :speech)
+  for index, segment in untouchable {
     expect cuts.all(cut => {
-      cut.first_sample >= stretch.end or cut.first_sample + cut.samples <= stretch.start
+      cut.first_sample >= segment.end or cut.first_sample + cut.samples <= segment.start
     })
 
-    moved = stretch.start - saved_before(cuts, stretch.start)
-    expect output[moved * width..].starts_with(input[stretch.start * width..stretch.end * width])
+    moved = segment.start - saved_before(cuts, segment.start)
+    expect output[moved * width..].starts_with(input[segment.start * width..segment.end * width])
 
     next = untouchable.get(index + 1)?.start else @length()
-    removed = saved_before(cuts, next) - saved_before(cuts, stretch.end)
-    expect removed == 0 or next - stretch.end - removed >= plan.min_pause
+    removed = saved_before(cuts, next) - saved_before(cuts, segment.end)
+    expect removed == 0 or next - segment.end - removed >= plan.min_pause
   }
 }
 
@@ -216,7 +216,7 @@ pub fn Service.check_audio(self, output: [u8], cuts: [Cut]) {
 // Returns how many samples it didn't allow.
 pub fn Service.check_fade_out(self, plain: [u8], faded: [u8], cuts: [Cut], length: Int) -> Int {
   var is_protected =
-    @stretches.flat_map(each => List.filled(each.end - each.start, each.is_protected))
+    @segments.flat_map(each => List.filled(each.end - each.start, each.is_protected))
   for cut in reverse cuts {
     is_protected.remove_range(cut.first_sample, cut.first_sample + cut.samples)
   }
